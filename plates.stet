@@ -1,1 +1,96 @@
 // Tracks what every well in a stack of laboratory plates contains, and how it got there.
+//
+// Volumes and amounts are whole numbers, in units that the caller chooses. Arguments are plain
+// numbers with no ranges on their types, since a number out of range would abort a C++ caller, and
+// a Problem only refuses the call.
+
+import ./layout { Format, Place, Well, format_at }
+import ./liquids { Liquids }
+import ./mixture { Ingredient, Mixture, Portion }
+import ./problem { Problem, Shortfall }
+
+// A panic would end the caller's process.
+must only panic explicitly
+
+// The plates and the waste. `supplied` is all that has ever been put in from outside.
+pub type Stack { formats: List<Format>, liquids: Liquids, supplied: Mixture }
+  claim every format in @formats { format.is_valid() }
+  // Nothing is ever lost or made up.
+  claim @liquids.total_volume() == @supplied.volume
+  claim every ingredient: Ingredient {
+    @liquids.total_amount(ingredient) == @supplied.amount(ingredient)
+  }
+  // No well is ever over its capacity, and there's no liquid outside the wells and the waste.
+  claim every well: Well {
+    @liquids.volume(:well(well)) <= (format_at(@formats, well)?.capacity else 0)
+  }
+
+// `volume` includes the liquid that's too low for a tip, and `reachable` leaves it out. `portions`
+// has the ingredients that are present, in the order of their numbers.
+pub data Contents { volume: Int, reachable: Int, portions: List<Portion> }
+
+export fn Stack.new() -> Stack {
+  Stack { formats: [], liquids: Liquids.new(), supplied: Mixture.empty() }
+}
+
+// Adds an empty plate, and returns its number.
+export fn Stack.add_plate(edit self, format: Format) -> Int fails Problem {
+  claim succeeds == format.is_valid()
+  claim if succeeds {
+    result == old @formats.size and @formats == old @formats + [format]
+  }
+
+  claim if fails { identical(self, old self) }
+  claim identical(@liquids, old @liquids)
+
+  if not format.is_valid() { fail :bad_format }
+  @formats.push(format)
+  @formats.size - 1
+}
+
+fn Stack.format_of(self, well: Well) -> Format fails Problem {
+  claim if succeeds { result.is_valid() }
+
+  format_at(@formats, well) else fail :no_such_well(well)
+}
+
+// Adds liquid from outside the stack to a well. `portions` is what the whole volume carries, and
+// is empty for plain diluent.
+export fn Stack.fill(edit self, well: Well, volume: Int, portions: [Portion]) fails Problem {
+  claim if fails { identical(self, old self) }
+  claim if succeeds {
+    every place: Place {
+      spec added = if place == :well(well) { volume } else { 0 }
+      @liquids.volume(place) == (old @liquids).volume(place) + added
+    }
+  }
+
+  room = @format_of(well).capacity - @liquids.volume(:well(well))
+  liquid = Mixture.of(volume, portions) else fail :bad_liquid
+  if volume > room {
+    fail :overflow(Shortfall { well, wanted: volume, available: room })
+  }
+
+  // With the totals limited here, no transfer can overflow a number.
+  if not @supplied.can_count(liquid) { fail :too_large }
+
+  @supplied.add(liquid)
+  @liquids.pour(:well(well), liquid)
+}
+
+// Returns what's in a well or the waste.
+export fn Stack.contents(self, place: Place) -> Contents fails Problem {
+  claim fails == (place is :well(well) and format_at(@formats, well) is none)
+  claim if succeeds { result.volume == @liquids.volume(place) }
+
+  volume = @liquids.volume(place)
+  reachable = match place {
+    :well(well) => max(volume - @format_of(well).dead_volume, 0)
+    :waste => 0
+  }
+
+  Contents { volume, reachable, portions: @liquids.at(place)?.portions() else [] }
+}
+
+// Returns a problem as a sentence for a person.
+export fn describe(problem: Problem) -> Text { problem.text() }

@@ -1,0 +1,24 @@
+// The shapes of plates, and the names of the places where liquid can be.
+
+// A kind of plate. Each well holds up to `capacity`, and a tip can't reach its last `dead_volume`.
+pub data Format { rows: Int, columns: Int, capacity: Int, dead_volume: Int }
+
+// Plates, rows and columns all count from 0, so a plate's well B3 is in row 1 and column 2.
+pub data Well { plate: Int, row: Int, column: Int }
+
+Well is Shown {
+  fn text(self) -> Text { "plate {@plate}, row {@row}, column {@column}" }
+}
+
+// The waste has room for everything, and nothing can be drawn from it.
+pub type Place = well(Well) | waste
+
+pub fn Format.is_valid(self) -> Bool {
+  @rows > 0 and @columns > 0 and @capacity > 0 and 0 <= @dead_volume <= @capacity
+}
+
+// Returns the format of the well's plate, or none if there's no such well.
+pub fn format_at(formats: [Format], well: Well) -> Format? {
+  format = try formats.get(well.plate)
+  if 0 <= well.row < format.rows and 0 <= well.column < format.columns { format } else { none }
+}

@@ -1,0 +1,20 @@
+// The reasons why a call is refused.
+
+import ./layout { Well }
+
+// A well had only `available` to give, or room for only that much, when `wanted` was needed.
+pub data Shortfall { well: Well, wanted: Int, available: Int }
+
+pub type Problem = bad_format | no_such_well(Well) | bad_liquid | too_large | overflow(Shortfall)
+
+Problem is Shown {
+  fn text(self) -> Text {
+    match self {
+      :bad_format => "a plate needs rows, columns, a capacity, and a dead volume within that"
+      :no_such_well(well) => "there's no well at {well}"
+      :bad_liquid => "a liquid has a negative number, a repeated ingredient, or one with no volume"
+      :too_large => "a total wouldn't fit in 64 bits"
+      :overflow(short) => "{short.well} has room for {short.available}, not {short.wanted}"
+    }
+  }
+}
