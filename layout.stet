@@ -22,3 +22,14 @@ pub fn format_at(formats: [Format], well: Well) -> Format? {
   format = try formats.get(well.plate)
   if 0 <= well.row < format.rows and 0 <= well.column < format.columns { format } else { none }
 }
+
+// The work of one tip.
+pub data Move { from: Well, to: Place, volume: Int }
+
+pub spec fn drawn_from(moves: [Move], place: Place) -> Int {
+  moves.sum(move => if place == :well(move.from) { move.volume } else { 0 })
+}
+
+pub spec fn added_to(moves: [Move], place: Place) -> Int {
+  moves.sum(move => if place == move.to { move.volume } else { 0 })
+}

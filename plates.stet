@@ -5,6 +5,7 @@
 // a Problem only refuses the call.
 
 import ./layout { Format, Place, Well, format_at }
+import ./limits { format_of }
 import ./liquids { Liquids }
 import ./mixture { Ingredient, Mixture, Portion }
 import ./problem { Problem, Shortfall }
@@ -48,12 +49,6 @@ export fn Stack.add_plate(edit self, format: Format) -> Int fails Problem {
   @formats.size - 1
 }
 
-fn Stack.format_of(self, well: Well) -> Format fails Problem {
-  claim if succeeds { result.is_valid() }
-
-  format_at(@formats, well) else fail :no_such_well(well)
-}
-
 // Adds liquid from outside the stack to a well. `portions` is what the whole volume carries, and
 // is empty for plain diluent.
 export fn Stack.fill(edit self, well: Well, volume: Int, portions: [Portion]) fails Problem {
@@ -65,7 +60,7 @@ export fn Stack.fill(edit self, well: Well, volume: Int, portions: [Portion]) fa
     }
   }
 
-  room = @format_of(well).capacity - @liquids.volume(:well(well))
+  room = format_of(@formats, well).capacity - @liquids.volume(:well(well))
   liquid = Mixture.of(volume, portions) else fail :bad_liquid
   if volume > room {
     fail :overflow(Shortfall { well, wanted: volume, available: room })
@@ -85,7 +80,7 @@ export fn Stack.contents(self, place: Place) -> Contents fails Problem {
 
   volume = @liquids.volume(place)
   reachable = match place {
-    :well(well) => max(volume - @format_of(well).dead_volume, 0)
+    :well(well) => limits.reachable(format_of(@formats, well), volume)
     :waste => 0
   }
 

@@ -5,7 +5,14 @@ import ./layout { Well }
 // A well had only `available` to give, or room for only that much, when `wanted` was needed.
 pub data Shortfall { well: Well, wanted: Int, available: Int }
 
-pub type Problem = bad_format | no_such_well(Well) | bad_liquid | too_large | overflow(Shortfall)
+pub type Problem =
+  | bad_format
+  | no_such_well(Well)
+  | bad_liquid
+  | too_large
+  | negative_volume
+  | overdraw(Shortfall)
+  | overflow(Shortfall)
 
 Problem is Shown {
   fn text(self) -> Text {
@@ -14,6 +21,8 @@ Problem is Shown {
       :no_such_well(well) => "there's no well at {well}"
       :bad_liquid => "a liquid has a negative number, a repeated ingredient, or one with no volume"
       :too_large => "a total wouldn't fit in 64 bits"
+      :negative_volume => "a volume can't be negative"
+      :overdraw(short) => "{short.well} has {short.available} within reach, not {short.wanted}"
       :overflow(short) => "{short.well} has room for {short.available}, not {short.wanted}"
     }
   }
