@@ -1,7 +1,7 @@
 // The liquid that's in each place. This knows nothing of the wells' limits.
 
 import ./layout { Place }
-import ./mixture { Ingredient, Mixture }
+import ./mixture { Ingredient, Mixture, is_fair_share }
 
 // A place takes no memory until it's used, so a plate of any size is free to add.
 pub type Liquids { held: Map<Place, Mixture> }
@@ -59,4 +59,34 @@ pub fn Liquids.pour(edit self, to: Place, liquid: Mixture) {
 
   proof no_place_exceeds_the_total(self, to)
   @held.get_or_insert(to, Mixture.empty()).add(liquid)
+}
+
+pub fn Liquids.draw(edit self, from: Place, volume: Int) -> Mixture {
+  proved require 0 <= volume <= @volume(from)
+  claim result.volume == volume and @total_volume() == (old self).total_volume() - volume
+  claim every ingredient: Ingredient {
+    @total_amount(ingredient) == (old self).total_amount(ingredient) - result.amount(ingredient)
+  }
+
+  claim every place: Place {
+    @volume(place) == (old self).volume(place) - if place == from { volume } else { 0 }
+  }
+
+  claim every place: Place {
+    every ingredient: Ingredient {
+      spec taken = if place == from { result.amount(ingredient) } else { 0 }
+      @amount(place, ingredient) == (old self).amount(place, ingredient) - taken
+    }
+  }
+
+  claim every ingredient: Ingredient {
+    is_fair_share(
+      result.amount(ingredient),
+      (old self).amount(from, ingredient),
+      volume,
+      (old self).volume(from),
+    )
+  }
+
+  @held.get_or_insert(from, Mixture.empty()).draw(volume)
 }

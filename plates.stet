@@ -4,11 +4,12 @@
 // numbers with no ranges on their types, since a number out of range would abort a C++ caller, and
 // a Problem only refuses the call.
 
-import ./layout { Format, Place, Well, format_at }
-import ./limits { format_of }
+import ./layout { Format, Move, Place, Well, added_to, drawn_from, format_at }
+import ./limits { check_transfer, format_of, is_allowed }
 import ./liquids { Liquids }
 import ./mixture { Ingredient, Mixture, Portion }
 import ./problem { Problem, Shortfall }
+import ./tips { Tip, amount_from, amount_to, are_fair, are_loaded_for, dispense_all, draw_all }
 
 // A panic would end the caller's process.
 must only panic explicitly
@@ -71,6 +72,66 @@ export fn Stack.fill(edit self, well: Well, volume: Int, portions: [Portion]) fa
 
   @supplied.add(liquid)
   @liquids.pour(:well(well), liquid)
+}
+
+// Makes all of the moves or none of them. Every tip draws before any dispenses.
+export fn Stack.transfer_all(edit self, moves: [Move]) fails Problem {
+  spec before = old @liquids
+  claim succeeds == is_allowed(old @formats, before, moves)
+  claim if fails { identical(self, old self) }
+  claim @liquids.total_volume() == before.total_volume()
+  claim every ingredient: Ingredient {
+    @liquids.total_amount(ingredient) == before.total_amount(ingredient)
+  }
+
+  claim if succeeds {
+    every place: Place {
+      @liquids.volume(place)
+        == before.volume(place) - drawn_from(moves, place) + added_to(moves, place)
+    }
+  }
+
+  // Each tip carries a fair share from its source to its destination, and nothing else moves.
+  claim if succeeds {
+    any loaded: List<Tip> {
+      are_loaded_for(loaded, moves) and are_fair(loaded, before) and every place: Place {
+        every ingredient: Ingredient {
+          @liquids.amount(place, ingredient)
+            == before.amount(place, ingredient)
+              - amount_from(loaded, place, ingredient)
+              + amount_to(loaded, place, ingredient)
+        }
+      }
+    }
+  }
+
+  // A well that goes down still has all of its dead volume.
+  claim every well: Well {
+    if @liquids.volume(:well(well)) < before.volume(:well(well)) {
+      format_at(@formats, well) is some(format)
+        and @liquids.volume(:well(well)) >= format.dead_volume
+    }
+  }
+
+  // A place gains an ingredient only from a source that had it.
+  claim every place: Place {
+    every ingredient: Ingredient {
+      if @liquids.amount(place, ingredient) > before.amount(place, ingredient) {
+        any move in moves {
+          move.to == place and before.amount(:well(move.from), ingredient) > 0
+        }
+      }
+    }
+  }
+
+  check_transfer(@formats, @liquids, moves)
+  tips = draw_all(edit @liquids, moves)
+  dispense_all(edit @liquids, tips)
+}
+
+// Moves liquid from one well to another, or to the waste.
+export fn Stack.transfer(edit self, from: Well, to: Place, volume: Int) fails Problem {
+  @transfer_all([Move { from, to, volume }])
 }
 
 // Returns what's in a well or the waste.

@@ -85,3 +85,61 @@ test "a stack's totals have to fit in an Int" {
 
 expect describe(:overflow(Shortfall { well: a2, wanted: 51, available: 50 }))
   == "plate 0, row 0, column 1 has room for 50, not 51"
+
+const a3 = Well { plate: 0, row: 0, column: 2 }
+
+// Returns a place's volume, and its amount of dye.
+fn Stack.held(self, place: Place) -> (Int, Int) {
+  contents = @contents(place)
+  (
+    contents.volume,
+    contents.portions.first_where(portion => portion.ingredient == dye)?.amount else 0,
+  )
+}
+
+test "a transfer carries its share of the dye, to a well or to the waste" {
+  var stack = stack_of([plate_96])
+  stack.fill(a1, 100, dyed(1000))
+  stack.fill(a2, 90, [])
+  stack.transfer(a1, :well(a2), 10)
+  stack.transfer(a2, :waste, 30)
+  expect stack.held(:well(a1)) == (90, 900)
+  expect stack.held(:well(a2)) == (70, 70)
+  expect stack.contents(:waste) == Contents { volume: 30, reachable: 0, portions: dyed(30) }
+}
+
+test "a transfer whose last move is refused changes nothing" {
+  var stack = stack_of([plate_96])
+  stack.fill(a1, 100, dyed(1000))
+  stack.fill(a3, 195, [])
+  before = copy stack
+  first = Move { from: a1, to: :well(a2), volume: 50 }
+  expect stack.transfer_all([first, Move { from: a1, to: :waste, volume: 41 }]) fails :overdraw(_)
+  expect stack.transfer_all([first, Move { from: a1, to: :well(a3), volume: 6 }]) fails :overflow(_)
+  expect stack == before
+}
+
+test "two full wells can trade liquid, and neither gets its own back" {
+  var stack = stack_of([plate_96])
+  stack.fill(a1, 200, dyed(1000))
+  stack.fill(a2, 200, [])
+  stack.transfer_all([
+    Move { from: a1, to: :well(a2), volume: 50 },
+    Move { from: a2, to: :well(a1), volume: 50 },
+  ])
+  expect stack.held(:well(a1)) == (200, 750) and stack.held(:well(a2)) == (200, 250)
+}
+
+test "tips that share a well can't round one unit of dye into two" {
+  var stack = stack_of([Format { ..plate_96, dead_volume: 0 }])
+  stack.fill(a1, 100, dyed(3))
+  stack.transfer_all([a2, a3].map(to => Move { from: a1, to: :well(to), volume: 50 }))
+  expect [a1, a2, a3].map(well => stack.held(:well(well))) == [(0, 0), (50, 2), (50, 1)]
+}
+
+test "a transfer from a well to itself leaves it as it was" {
+  var stack = stack_of([plate_96])
+  stack.fill(a1, 200, dyed(7))
+  stack.transfer(a1, :well(a1), 190)
+  expect stack.held(:well(a1)) == (200, 7)
+}
