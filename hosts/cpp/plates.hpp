@@ -1,0 +1,115 @@
+// A C++17 face for the library's C header. It frees what the library returns, and throws
+// plates::Refused where the library refuses a call. plates.h says what each call does.
+#pragma once
+
+#include <cstdint>
+#include <stdexcept>
+#include <string>
+#include <utility>
+#include <vector>
+
+// Otherwise the C types have hidden visibility, and g++ warns of every class that holds one.
+#ifndef STET_HIDES_NOTHING
+#define STET_HIDES_NOTHING
+#endif
+#include "plates.h"
+
+namespace plates {
+
+using Format = plates_Format;    // {rows, columns, capacity, dead_volume}
+using Well = plates_Well;        // {plate, row, column}, all counted from 0
+using Portion = plates_Portion;  // {ingredient, amount}
+using Move = plates_Move;        // {from, to, volume}
+
+// A well or the waste. A Well converts to one.
+struct Place : plates_Place {
+  Place(Well at) : plates_Place{} {
+    kind = plates_Place_well;
+    well = at;
+  }
+
+  static Place waste() {
+    Place place{Well{}};
+    place.kind = plates_Place_waste;
+    return place;
+  }
+};
+
+struct Contents {
+  int64_t volume;
+  int64_t reachable;
+  std::vector<Portion> portions;
+};
+
+namespace detail {
+
+// Frees a value that the library made, even if copying it throws.
+template <class T>
+struct Owned {
+  T value;
+  void (*drop)(T *);
+  ~Owned() { drop(&value); }
+};
+
+template <class List>
+auto to_vector(const List &list) {
+  return std::vector(list.data, list.data + list.size);
+}
+
+inline std::string describe(const plates_Problem &problem) {
+  Owned<plates_Text> text{plates_describe(&problem), plates_drop_Text};
+  return {text.value.data, text.value.size};
+}
+
+}  // namespace detail
+
+// The call changed nothing. `problem.kind` is one of the plates_Problem_… constants.
+struct Refused : std::runtime_error {
+  plates_Problem problem;
+  explicit Refused(const plates_Problem &why)
+      : std::runtime_error(detail::describe(why)), problem(why) {}
+};
+
+// Several threads may use the const methods at once, but any other call needs the stack to itself.
+class Stack {
+ public:
+  Stack() { plates_Stack_new(&stack_); }
+  ~Stack() { plates_drop_Stack(&stack_); }
+  Stack(Stack &&other) noexcept : Stack() { std::swap(stack_, other.stack_); }
+  Stack &operator=(Stack &&other) noexcept {
+    std::swap(stack_, other.stack_);
+    return *this;
+  }
+
+  int64_t add_plate(Format format) { return checked(plates_Stack_add_plate(&stack_, &format)).ok; }
+
+  void fill(Well well, int64_t volume, const std::vector<Portion> &portions = {}) {
+    checked(plates_Stack_fill(&stack_, &well, volume, {portions.data(), portions.size()}));
+  }
+
+  void transfer(Well from, Place to, int64_t volume) {
+    checked(plates_Stack_transfer(&stack_, &from, &to, volume));
+  }
+
+  void transfer_all(const std::vector<Move> &moves) {
+    checked(plates_Stack_transfer_all(&stack_, {moves.data(), moves.size()}));
+  }
+
+  Contents contents(Place place) const {
+    detail::Owned<plates_Contents> found{checked(plates_Stack_contents(&stack_, &place)).ok,
+                                         plates_drop_Contents};
+    return {found.value.volume, found.value.reachable, detail::to_vector(found.value.portions)};
+  }
+
+ private:
+  // Every result type lists `ok` and then `failed`, so one constant serves for all of them.
+  template <class Result>
+  static Result checked(Result result) {
+    if (result.kind == plates_IntOrProblem_failed) throw Refused(result.failed);
+    return result;
+  }
+
+  plates_Stack stack_;
+};
+
+}  // namespace plates

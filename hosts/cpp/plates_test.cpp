@@ -1,0 +1,92 @@
+// Tests the library through plates.hpp, as a C++ program calls it.
+#include <cstdio>
+#include <cstdlib>
+#include <limits>
+
+#include "plates.hpp"
+
+using namespace plates;
+
+#define EXPECT(condition)                                             \
+  do {                                                                \
+    if (!(condition)) {                                               \
+      std::printf("%s:%d: failed: %s\n", __FILE__, __LINE__, #condition); \
+      std::exit(1);                                                   \
+    }                                                                 \
+  } while (false)
+
+#define EXPECT_REFUSED(call, why) EXPECT(refusal([&] { call; }).problem.kind == plates_Problem_##why)
+
+namespace {
+
+constexpr int64_t dye = 1, salt = 2;
+constexpr int64_t most = std::numeric_limits<int64_t>::max();
+constexpr int64_t least = std::numeric_limits<int64_t>::min();
+constexpr Format plate_96{8, 12, 200, 10};
+constexpr Well a1{0, 0, 0}, a2{0, 0, 1};
+
+template <class Call>
+Refused refusal(Call call) {
+  try {
+    call();
+  } catch (const Refused &refused) {
+    return refused;
+  }
+  std::puts("failed: a call should have been refused");
+  std::exit(1);
+}
+
+// Returns a plate with 100 of salty dye in A1.
+Stack dyed_plate() {
+  Stack stack;
+  stack.add_plate(plate_96);
+  stack.fill(a1, 100, {{salt, 50}, {dye, 1000}});
+  return stack;
+}
+
+void transfers_reach_wells_and_waste() {
+  Stack stack = dyed_plate();
+  stack.transfer(a1, a2, 40);
+  stack.transfer_all({{a2, Place::waste(), 10}});
+
+  Contents well = stack.contents(a2);
+  EXPECT(well.volume == 30 && well.reachable == 20 && well.portions.size() == 2);
+  EXPECT(well.portions[0].ingredient == dye && well.portions[0].amount == 300);
+  EXPECT(well.portions[1].ingredient == salt && well.portions[1].amount == 15);
+  EXPECT(stack.contents(Place::waste()).volume == 10);
+}
+
+void a_refusal_says_why_and_changes_nothing() {
+  Stack stack = dyed_plate();
+  Refused refused = refusal([&] { stack.transfer_all({{a1, Place(a2), 50}, {a1, Place(a2), 50}}); });
+  EXPECT(refused.problem.kind == plates_Problem_overdraw);
+  EXPECT(refused.problem.overdraw.available == 40);
+  EXPECT(refused.what() == std::string("plate 0, row 0, column 0 has 40 within reach, not 50"));
+  EXPECT(stack.contents(a1).volume == 100 && stack.contents(a2).portions.empty());
+}
+
+void wild_numbers_are_refused_and_dont_abort() {
+  Stack stack = dyed_plate();
+  EXPECT_REFUSED(stack.add_plate({least, most, most, 0}), bad_format);
+  EXPECT_REFUSED(stack.contents(Well{most, least, 0}), no_such_well);
+  EXPECT_REFUSED(stack.fill(a1, least), bad_liquid);
+  EXPECT_REFUSED(stack.fill(a1, most), overflow);
+  EXPECT_REFUSED(stack.fill(a2, 1, {{dye, most}}), too_large);
+  EXPECT_REFUSED(stack.transfer(a1, a2, least), negative_volume);
+  EXPECT_REFUSED(stack.transfer(a1, a2, most), overdraw);
+}
+
+void a_stack_can_be_moved() {
+  Stack first = dyed_plate(), second(std::move(first)), third;
+  third = std::move(second);
+  EXPECT(third.contents(a1).volume == 100);
+}
+
+}  // namespace
+
+int main() {
+  transfers_reach_wells_and_waste();
+  a_refusal_says_why_and_changes_nothing();
+  wild_numbers_are_refused_and_dont_abort();
+  a_stack_can_be_moved();
+}
