@@ -8,6 +8,7 @@ import ./layout { Format, Move, Place, Well, added_to, drawn_from, format_at }
 import ./limits { check_transfer, format_of, is_allowed }
 import ./liquids { Liquids }
 import ./mixture { Ingredient, Mixture, Portion }
+import ./patterns { Column, Lanes, column_moves, plate_moves }
 import ./problem { Problem, Shortfall }
 import ./tips { Tip, amount_from, amount_to, are_fair, are_loaded_for, dispense_all, draw_all }
 
@@ -25,6 +26,11 @@ pub type Stack { formats: List<Format>, liquids: Liquids, supplied: Mixture }
   // No well is ever over its capacity, and there's no liquid outside the wells and the waste.
   claim every well: Well {
     @liquids.volume(:well(well)) <= (format_at(@formats, well)?.capacity else 0)
+  }
+  // Only a fill changes the totals, and a call that's refused changes nothing at all.
+  claim every method except [fill] { identical(@supplied, old @supplied) }
+  claim every method {
+    if fails { identical(self, old self) }
   }
 
 // `volume` includes the liquid that's too low for a tip, and `reachable` leaves it out. `portions`
@@ -132,6 +138,18 @@ export fn Stack.transfer_all(edit self, moves: [Move]) fails Problem {
 // Moves liquid from one well to another, or to the waste.
 export fn Stack.transfer(edit self, from: Well, to: Place, volume: Int) fails Problem {
   @transfer_all([Move { from, to, volume }])
+}
+
+// Moves `volume` along each picked row, from one column to another, as a single transfer.
+export fn Stack.transfer_column(edit self, from: Column, to: Column, rows: Lanes, volume: Int)
+    fails Problem {
+  @transfer_all(column_moves(@formats, from, to, rows, volume))
+}
+
+// Moves `volume` between each picked pair of wells on two plates, as a single transfer.
+export fn Stack.copy_plate(edit self, from: Int, to: Int, rows: Lanes, columns: Lanes, volume: Int)
+    fails Problem {
+  @transfer_all(plate_moves(@formats, from, to, rows, columns, volume))
 }
 
 // Returns what's in a well or the waste.

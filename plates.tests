@@ -143,3 +143,38 @@ test "a transfer from a well to itself leaves it as it was" {
   stack.transfer(a1, :well(a1), 190)
   expect stack.held(:well(a1)) == (200, 7)
 }
+
+test "one short or full well stops a whole column, or a whole plate" {
+  var stack =
+    stack_of([plate_96, plate_96, Format { rows: 1, columns: 1, capacity: 9600, dead_volume: 0 }])
+  stack.fill(Well { ..a1, plate: 2 }, 9600, dyed(96_000))
+  stack.copy_plate(2, 0, :all, :all, 100)
+  short = Well { plate: 0, row: 7, column: 11 }
+  full = Well { plate: 1, row: 7, column: 0 }
+  stack.transfer(short, :waste, 50)
+  stack.fill(full, 180, [])
+  before = copy stack
+
+  expect stack.copy_plate(0, 1, :all, :all, 41) fails :overdraw(Shortfall {
+    well: short,
+    wanted: 41,
+    available: 40,
+  })
+
+  expect stack.transfer_column(
+    Column { plate: 0, column: 3 },
+    Column { plate: 1, column: 0 },
+    :all,
+    21,
+  ) fails :overflow(Shortfall { well: full, wanted: 21, available: 20 })
+  expect stack.transfer_column(
+    Column { plate: 0, column: 3 },
+    Column { plate: 1, column: 12 },
+    :all,
+    1,
+  ) fails :no_such_well(_)
+  expect stack == before
+
+  stack.copy_plate(0, 1, :all, :all, 20)
+  expect stack.held(:well(short)) == (30, 300) and stack.held(:well(full)) == (200, 200)
+}

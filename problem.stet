@@ -7,23 +7,29 @@ pub data Shortfall { well: Well, wanted: Int, available: Int }
 
 pub type Problem =
   | bad_format
+  | no_such_plate(Int)
   | no_such_well(Well)
   | bad_liquid
   | too_large
   | negative_volume
   | overdraw(Shortfall)
   | overflow(Shortfall)
+  | mismatched_plates
+  | bad_offset
 
 Problem is Shown {
   fn text(self) -> Text {
     match self {
       :bad_format => "a plate needs rows, columns, a capacity, and a dead volume within that"
+      :no_such_plate(plate) => "there's no plate {plate}"
       :no_such_well(well) => "there's no well at {well}"
       :bad_liquid => "a liquid has a negative number, a repeated ingredient, or one with no volume"
       :too_large => "a total wouldn't fit in 64 bits"
       :negative_volume => "a volume can't be negative"
       :overdraw(short) => "{short.well} has {short.available} within reach, not {short.wanted}"
       :overflow(short) => "{short.well} has room for {short.available}, not {short.wanted}"
+      :mismatched_plates => "neither plate's rows or columns are a multiple of the other's"
+      :bad_offset => "the denser plate has no lane at that offset"
     }
   }
 }

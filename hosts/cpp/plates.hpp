@@ -20,6 +20,7 @@ using Format = plates_Format;    // {rows, columns, capacity, dead_volume}
 using Well = plates_Well;        // {plate, row, column}, all counted from 0
 using Portion = plates_Portion;  // {ingredient, amount}
 using Move = plates_Move;        // {from, to, volume}
+using Column = plates_Column;    // {plate, column}
 
 // A well or the waste. A Well converts to one.
 struct Place : plates_Place {
@@ -33,6 +34,12 @@ struct Place : plates_Place {
     place.kind = plates_Place_waste;
     return place;
   }
+};
+
+// Which of the denser plate's rows or columns a transfer uses.
+struct Lanes : plates_Lanes {
+  static Lanes all() { return {{plates_Lanes_all, {}}}; }
+  static Lanes only(int64_t offset) { return {{plates_Lanes_only, {offset}}}; }
 };
 
 struct Contents {
@@ -93,6 +100,14 @@ class Stack {
 
   void transfer_all(const std::vector<Move> &moves) {
     checked(plates_Stack_transfer_all(&stack_, {moves.data(), moves.size()}));
+  }
+
+  void transfer_column(Column from, Column to, Lanes rows, int64_t volume) {
+    checked(plates_Stack_transfer_column(&stack_, &from, &to, &rows, volume));
+  }
+
+  void copy_plate(int64_t from, int64_t to, Lanes rows, Lanes columns, int64_t volume) {
+    checked(plates_Stack_copy_plate(&stack_, from, to, &rows, &columns, volume));
   }
 
   Contents contents(Place place) const {

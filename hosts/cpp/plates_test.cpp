@@ -65,6 +65,22 @@ void a_refusal_says_why_and_changes_nothing() {
   EXPECT(stack.contents(a1).volume == 100 && stack.contents(a2).portions.empty());
 }
 
+void columns_and_plates_are_copied() {
+  Stack stack;
+  int64_t trough = stack.add_plate({1, 1, 50'000, 1'000});
+  int64_t sparse = stack.add_plate(plate_96), dense = stack.add_plate({16, 24, 50, 5});
+  stack.fill({trough, 0, 0}, 20'000, {{dye, 40'000}});
+  stack.copy_plate(trough, sparse, Lanes::all(), Lanes::all(), 100);
+  stack.copy_plate(sparse, dense, Lanes::only(1), Lanes::only(0), 20);
+  stack.transfer_column({sparse, 3}, {dense, 1}, Lanes::only(0), 7);
+
+  EXPECT(stack.contents(Well{dense, 15, 22}).portions.at(0).amount == 40);
+  EXPECT(stack.contents(Well{dense, 14, 23}).volume == 0);
+  EXPECT(stack.contents(Well{dense, 14, 1}).volume == 7);
+  EXPECT(stack.contents(Well{sparse, 7, 3}).volume == 73);
+  EXPECT_REFUSED(stack.copy_plate(sparse, dense, Lanes::only(most), Lanes::all(), 1), bad_offset);
+}
+
 void wild_numbers_are_refused_and_dont_abort() {
   Stack stack = dyed_plate();
   EXPECT_REFUSED(stack.add_plate({least, most, most, 0}), bad_format);
@@ -87,6 +103,7 @@ void a_stack_can_be_moved() {
 int main() {
   transfers_reach_wells_and_waste();
   a_refusal_says_why_and_changes_nothing();
+  columns_and_plates_are_copied();
   wild_numbers_are_refused_and_dont_abort();
   a_stack_can_be_moved();
 }
