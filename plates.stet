@@ -4,6 +4,7 @@
 // numbers with no ranges on their types, since a number out of range would abort a C++ caller, and
 // a Problem only refuses the call.
 
+import ./dilution { Concentration, is_within, volume_at }
 import ./layout { Format, Move, Place, Well, added_to, drawn_from, format_at }
 import ./limits { check_transfer, format_of, is_allowed }
 import ./liquids { Liquids }
@@ -164,6 +165,61 @@ export fn Stack.contents(self, place: Place) -> Contents fails Problem {
   }
 
   Contents { volume, reachable, portions: @liquids.at(place)?.portions() else [] }
+}
+
+// Returns an ingredient's amount in a well, over all of the well's volume.
+export fn Stack.concentration(self, well: Well, ingredient: Ingredient) -> Concentration
+    fails Problem {
+  claim succeeds == (@liquids.volume(:well(well)) > 0)
+  claim if succeeds {
+    result.amount == @liquids.amount(:well(well), ingredient)
+      and result.volume == @liquids.volume(:well(well))
+  }
+
+  _ = format_of(@formats, well)
+  volume = @liquids.volume(:well(well))
+  if volume == 0 { fail :empty_well }
+  Concentration { amount: @liquids.amount(:well(well), ingredient), volume }
+}
+
+// Returns the least volume of diluent that leaves the ingredient no stronger than the target. The
+// diluent is taken to have none of that ingredient. If it wouldn't fit, the call fails with an
+// overflow that says how much it would be.
+export fn Stack.diluent_needed(
+  self,
+  well: Well,
+  ingredient: Ingredient,
+  target: Concentration,
+) -> Int fails Problem {
+  spec amount = @liquids.amount(:well(well), ingredient)
+  spec volume = @liquids.volume(:well(well))
+  spec capacity = format_at(@formats, well)?.capacity else 0
+
+  // The answer reaches the target, and one unit less wouldn't.
+  claim if succeeds {
+    is_within(amount, volume + result, target)
+      and not is_within(amount, volume + result - 1, target)
+  }
+
+  claim if succeeds { 0 <= result <= capacity - volume }
+
+  // There's an answer whenever the well isn't past the target yet, and can get there.
+  claim succeeds
+    == (volume > 0
+      and target.amount > 0
+      and target.volume > 0
+      and not is_within(amount, volume - 1, target)
+      and is_within(amount, capacity, target))
+
+  now = @concentration(well, ingredient)
+  if not target.is_valid_target() { fail :bad_target }
+  diluted = volume_at(now.amount, target) else fail :too_large
+  if diluted < now.volume { fail :already_weaker }
+
+  wanted = diluted - now.volume
+  available = format_of(@formats, well).capacity - now.volume
+  if wanted > available { fail :overflow(Shortfall { well, wanted, available }) }
+  wanted
 }
 
 // Returns a problem as a sentence for a person.

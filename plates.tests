@@ -178,3 +178,41 @@ test "one short or full well stops a whole column, or a whole plate" {
   stack.copy_plate(0, 1, :all, :all, 20)
   expect stack.held(:well(short)) == (30, 300) and stack.held(:well(full)) == (200, 200)
 }
+
+fn per(amount: Int, volume: Int) -> Concentration { Concentration { amount, volume } }
+
+test "a concentration counts the liquid that a tip can't reach" {
+  var stack = stack_of([plate_96])
+  stack.fill(a1, 12, dyed(30))
+  expect stack.concentration(a1, dye) == Concentration { amount: 30, volume: 12 }
+  expect stack.concentration(a1, salt) == Concentration { amount: 0, volume: 12 }
+  expect stack.concentration(a2, dye) fails :empty_well
+  expect stack.concentration(Well { ..a1, row: 8 }, dye) fails :no_such_well(_)
+}
+
+test "diluent is rounded up, and once it's added no more is needed" {
+  var stack = stack_of([plate_96])
+  stack.fill(a1, 50, dyed(1000))
+  target = Concentration { amount: 7, volume: 1 }
+  expect stack.diluent_needed(a1, dye, target) == 93
+  stack.fill(a1, 93, [])
+  expect stack.diluent_needed(a1, dye, target) == 0
+  stack.fill(a1, 1, [])
+  expect stack.diluent_needed(a1, dye, target) fails :already_weaker
+}
+
+test "a target that diluent can't reach is refused" {
+  var stack = stack_of([plate_96])
+  stack.fill(a1, 50, dyed(2))
+  expect stack.diluent_needed(a1, dye, per(1, 100)) == 150
+  expect stack.diluent_needed(a1, dye, per(2, 201)) fails :overflow(Shortfall {
+    well: a1,
+    wanted: 151,
+    available: 150,
+  })
+
+  expect stack.diluent_needed(a1, dye, per(1, Int.max_value())) fails :too_large
+  expect stack.diluent_needed(a1, salt, per(1, 100)) fails :already_weaker
+  expect stack.diluent_needed(a2, dye, per(1, 100)) fails :empty_well
+  expect stack.diluent_needed(a1, dye, each(per(0, 1), per(1, 0), per(-1, -1))) fails :bad_target
+}

@@ -16,6 +16,9 @@ pub type Problem =
   | overflow(Shortfall)
   | mismatched_plates
   | bad_offset
+  | empty_well
+  | bad_target
+  | already_weaker
 
 Problem is Shown {
   fn text(self) -> Text {
@@ -30,6 +33,9 @@ Problem is Shown {
       :overflow(short) => "{short.well} has room for {short.available}, not {short.wanted}"
       :mismatched_plates => "neither plate's rows or columns are a multiple of the other's"
       :bad_offset => "the denser plate has no lane at that offset"
+      :empty_well => "an empty well has no concentration"
+      :bad_target => "a target needs a positive amount and a positive volume"
+      :already_weaker => "the well is already weaker than the target"
     }
   }
 }

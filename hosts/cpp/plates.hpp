@@ -21,6 +21,7 @@ using Well = plates_Well;        // {plate, row, column}, all counted from 0
 using Portion = plates_Portion;  // {ingredient, amount}
 using Move = plates_Move;        // {from, to, volume}
 using Column = plates_Column;    // {plate, column}
+using Concentration = plates_Concentration;  // {amount, volume}
 
 // A well or the waste. A Well converts to one.
 struct Place : plates_Place {
@@ -114,6 +115,14 @@ class Stack {
     detail::Owned<plates_Contents> found{checked(plates_Stack_contents(&stack_, &place)).ok,
                                          plates_drop_Contents};
     return {found.value.volume, found.value.reachable, detail::to_vector(found.value.portions)};
+  }
+
+  Concentration concentration(Well well, int64_t ingredient) const {
+    return checked(plates_Stack_concentration(&stack_, &well, ingredient)).ok;
+  }
+
+  int64_t diluent_needed(Well well, int64_t ingredient, Concentration target) const {
+    return checked(plates_Stack_diluent_needed(&stack_, &well, ingredient, &target)).ok;
   }
 
  private:

@@ -81,6 +81,15 @@ void columns_and_plates_are_copied() {
   EXPECT_REFUSED(stack.copy_plate(sparse, dense, Lanes::only(most), Lanes::all(), 1), bad_offset);
 }
 
+void the_quoted_diluent_reaches_the_target() {
+  Stack stack = dyed_plate();
+  stack.fill(a1, stack.diluent_needed(a1, dye, {8, 1}));
+  Concentration now = stack.concentration(a1, dye);
+  EXPECT(now.amount == 1000 && now.volume == 125);
+  EXPECT(refusal([&] { stack.diluent_needed(a1, dye, {1, 1}); }).problem.overflow.wanted == 875);
+  EXPECT_REFUSED(stack.diluent_needed(a1, dye, {least, 0}), bad_target);
+}
+
 void wild_numbers_are_refused_and_dont_abort() {
   Stack stack = dyed_plate();
   EXPECT_REFUSED(stack.add_plate({least, most, most, 0}), bad_format);
@@ -104,6 +113,7 @@ int main() {
   transfers_reach_wells_and_waste();
   a_refusal_says_why_and_changes_nothing();
   columns_and_plates_are_copied();
+  the_quoted_diluent_reaches_the_target();
   wild_numbers_are_refused_and_dont_abort();
   a_stack_can_be_moved();
 }
