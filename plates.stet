@@ -2,9 +2,11 @@
 //
 // Volumes and amounts are whole numbers, in units that the caller chooses. Arguments are plain
 // numbers with no ranges on their types, since a number out of range would abort a C++ caller, and
-// a Problem only refuses the call.
+// a Problem only refuses the call. Each fill or transfer that goes through returns its step number,
+// which counts from 1 and is how a history refers to it.
 
 import ./dilution { Concentration, is_within, volume_at }
+import ./history { Addition, History }
 import ./layout { Format, Move, Place, Well, added_to, drawn_from, format_at }
 import ./limits { check_transfer, format_of, is_allowed }
 import ./liquids { Liquids }
@@ -17,7 +19,7 @@ import ./tips { Tip, amount_from, amount_to, are_fair, are_loaded_for, dispense_
 must only panic explicitly
 
 // The plates and the waste. `supplied` is all that has ever been put in from outside.
-pub type Stack { formats: List<Format>, liquids: Liquids, supplied: Mixture }
+pub type Stack { formats: List<Format>, liquids: Liquids, supplied: Mixture, history: History }
   claim every format in @formats { format.is_valid() }
   // Nothing is ever lost or made up.
   claim @liquids.total_volume() == @supplied.volume
@@ -39,7 +41,7 @@ pub type Stack { formats: List<Format>, liquids: Liquids, supplied: Mixture }
 pub data Contents { volume: Int, reachable: Int, portions: List<Portion> }
 
 export fn Stack.new() -> Stack {
-  Stack { formats: [], liquids: Liquids.new(), supplied: Mixture.empty() }
+  Stack { formats: [], liquids: Liquids.new(), supplied: Mixture.empty(), history: History.new() }
 }
 
 // Adds an empty plate, and returns its number.
@@ -59,7 +61,8 @@ export fn Stack.add_plate(edit self, format: Format) -> Int fails Problem {
 
 // Adds liquid from outside the stack to a well. `portions` is what the whole volume carries, and
 // is empty for plain diluent.
-export fn Stack.fill(edit self, well: Well, volume: Int, portions: [Portion]) fails Problem {
+export fn Stack.fill(edit self, well: Well, volume: Int, portions: [Portion]) -> ignorable Int
+    fails Problem {
   claim if fails { identical(self, old self) }
   claim if succeeds {
     every place: Place {
@@ -79,10 +82,11 @@ export fn Stack.fill(edit self, well: Well, volume: Int, portions: [Portion]) fa
 
   @supplied.add(liquid)
   @liquids.pour(:well(well), liquid)
+  @history.record_fill(well, liquid)
 }
 
 // Makes all of the moves or none of them. Every tip draws before any dispenses.
-export fn Stack.transfer_all(edit self, moves: [Move]) fails Problem {
+export fn Stack.transfer_all(edit self, moves: [Move]) -> ignorable Int fails Problem {
   spec before = old @liquids
   claim succeeds == is_allowed(old @formats, before, moves)
   claim if fails { identical(self, old self) }
@@ -133,23 +137,37 @@ export fn Stack.transfer_all(edit self, moves: [Move]) fails Problem {
 
   check_transfer(@formats, @liquids, moves)
   tips = draw_all(edit @liquids, moves)
+  step = @history.record_transfer(tips, @liquids)
   dispense_all(edit @liquids, tips)
+  step
 }
 
 // Moves liquid from one well to another, or to the waste.
-export fn Stack.transfer(edit self, from: Well, to: Place, volume: Int) fails Problem {
+export fn Stack.transfer(edit self, from: Well, to: Place, volume: Int) -> ignorable Int
+    fails Problem {
   @transfer_all([Move { from, to, volume }])
 }
 
 // Moves `volume` along each picked row, from one column to another, as a single transfer.
-export fn Stack.transfer_column(edit self, from: Column, to: Column, rows: Lanes, volume: Int)
-    fails Problem {
+export fn Stack.transfer_column(
+  edit self,
+  from: Column,
+  to: Column,
+  rows: Lanes,
+  volume: Int,
+) -> ignorable Int fails Problem {
   @transfer_all(column_moves(@formats, from, to, rows, volume))
 }
 
 // Moves `volume` between each picked pair of wells on two plates, as a single transfer.
-export fn Stack.copy_plate(edit self, from: Int, to: Int, rows: Lanes, columns: Lanes, volume: Int)
-    fails Problem {
+export fn Stack.copy_plate(
+  edit self,
+  from: Int,
+  to: Int,
+  rows: Lanes,
+  columns: Lanes,
+  volume: Int,
+) -> ignorable Int fails Problem {
   @transfer_all(plate_moves(@formats, from, to, rows, columns, volume))
 }
 
@@ -220,6 +238,18 @@ export fn Stack.diluent_needed(
   available = format_of(@formats, well).capacity - now.volume
   if wanted > available { fail :overflow(Shortfall { well, wanted, available }) }
   wanted
+}
+
+// Returns every fill and move behind the mixture that's in a well now, oldest first.
+export fn Stack.history_of(self, well: Well) -> List<Addition> fails Problem {
+  _ = format_of(@formats, well)
+  @history.additions(well)
+}
+
+// Returns the other wells that this one's liquid has been in, by plate, row and column.
+export fn Stack.contributors(self, well: Well) -> List<Well> fails Problem {
+  _ = format_of(@formats, well)
+  @history.contributors(well)
 }
 
 // Returns a problem as a sentence for a person.

@@ -216,3 +216,62 @@ test "a target that diluent can't reach is refused" {
   expect stack.diluent_needed(a2, dye, per(1, 100)) fails :empty_well
   expect stack.diluent_needed(a1, dye, each(per(0, 1), per(1, 0), per(-1, -1))) fails :bad_target
 }
+
+test "a history goes back through each well to the fills, and leaves out what came later" {
+  var stack = stack_of([plate_96])
+  stack.fill(a1, 100, dyed(1000))
+  stack.transfer(a1, :well(a2), 50)
+  stack.fill(a1, 7, [])
+  expect stack.transfer(a1, :well(a2), 500) fails :overdraw(_)
+  expect stack.transfer(a2, :well(a3), 20) == 4
+  stack.transfer(a1, :well(a2), 5)
+
+  expect stack.history_of(a3) == [
+    Addition { step: 1, from: none, to: a1, volume: 100, portions: dyed(1000) },
+    Addition { step: 2, from: a1, to: a2, volume: 50, portions: dyed(500) },
+    Addition { step: 4, from: a2, to: a3, volume: 20, portions: dyed(200) },
+  ]
+  expect stack.contributors(a3) == [a1, a2] and stack.contributors(a1) == []
+  expect stack.history_of(Well { ..a1, plate: 1 }) fails :no_such_well(_)
+  expect stack.contributors(Well { ..a1, plate: 1 }) fails :no_such_well(_)
+}
+
+test "a well forgets its past when it's drawn dry, but not while a dead volume is left" {
+  dead_volume = each(0, 10)
+  var stack = stack_of([Format { ..plate_96, dead_volume }])
+  stack.fill(a1, 100, [])
+  stack.transfer(a1, :well(a2), 50)
+  stack.transfer(a2, :waste, 50 - dead_volume)
+  stack.fill(a2, 30, [])
+  expect stack.contributors(a2) == if dead_volume == 0 { [] } else { [a1] }
+}
+
+test "liquid doesn't pass through a well within one transfer" {
+  var stack = stack_of([plate_96])
+  for well in [a1, a2] { stack.fill(well, 100, []) }
+  stack.transfer_all([
+    Move { from: a1, to: :well(a2), volume: 5 },
+    Move { from: a2, to: :well(a3), volume: 5 },
+  ])
+  expect stack.contributors(a3) == [a2]
+}
+
+test "a move of nothing contributes nothing" {
+  var stack = stack_of([plate_96])
+  stack.fill(a1, 100, [])
+  stack.transfer(a1, :well(a2), 0)
+  stack.fill(a2, 0, [])
+  expect stack.history_of(a2) == []
+}
+
+test "liquid that goes back and forth has each move listed once" {
+  var stack = stack_of([plate_96])
+  stack.fill(a1, 100, [])
+  for _ in 0..100 {
+    stack.transfer(a1, :well(a2), 50)
+    stack.transfer(a2, :well(a1), 40)
+    stack.transfer(a2, :well(a1), stack.contents(:well(a2)).reachable)
+  }
+
+  expect stack.contributors(a1) == [a2] and stack.history_of(a1).size == 300
+}

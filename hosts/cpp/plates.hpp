@@ -3,6 +3,7 @@
 #pragma once
 
 #include <cstdint>
+#include <optional>
 #include <stdexcept>
 #include <string>
 #include <utility>
@@ -49,6 +50,14 @@ struct Contents {
   std::vector<Portion> portions;
 };
 
+struct Addition {
+  int64_t step;
+  std::optional<Well> from;  // Empty for a fill.
+  Well to;
+  int64_t volume;
+  std::vector<Portion> portions;
+};
+
 namespace detail {
 
 // Frees a value that the library made, even if copying it throws.
@@ -91,24 +100,24 @@ class Stack {
 
   int64_t add_plate(Format format) { return checked(plates_Stack_add_plate(&stack_, &format)).ok; }
 
-  void fill(Well well, int64_t volume, const std::vector<Portion> &portions = {}) {
-    checked(plates_Stack_fill(&stack_, &well, volume, {portions.data(), portions.size()}));
+  int64_t fill(Well well, int64_t volume, const std::vector<Portion> &portions = {}) {
+    return checked(plates_Stack_fill(&stack_, &well, volume, {portions.data(), portions.size()})).ok;
   }
 
-  void transfer(Well from, Place to, int64_t volume) {
-    checked(plates_Stack_transfer(&stack_, &from, &to, volume));
+  int64_t transfer(Well from, Place to, int64_t volume) {
+    return checked(plates_Stack_transfer(&stack_, &from, &to, volume)).ok;
   }
 
-  void transfer_all(const std::vector<Move> &moves) {
-    checked(plates_Stack_transfer_all(&stack_, {moves.data(), moves.size()}));
+  int64_t transfer_all(const std::vector<Move> &moves) {
+    return checked(plates_Stack_transfer_all(&stack_, {moves.data(), moves.size()})).ok;
   }
 
-  void transfer_column(Column from, Column to, Lanes rows, int64_t volume) {
-    checked(plates_Stack_transfer_column(&stack_, &from, &to, &rows, volume));
+  int64_t transfer_column(Column from, Column to, Lanes rows, int64_t volume) {
+    return checked(plates_Stack_transfer_column(&stack_, &from, &to, &rows, volume)).ok;
   }
 
-  void copy_plate(int64_t from, int64_t to, Lanes rows, Lanes columns, int64_t volume) {
-    checked(plates_Stack_copy_plate(&stack_, from, to, &rows, &columns, volume));
+  int64_t copy_plate(int64_t from, int64_t to, Lanes rows, Lanes columns, int64_t volume) {
+    return checked(plates_Stack_copy_plate(&stack_, from, to, &rows, &columns, volume)).ok;
   }
 
   Contents contents(Place place) const {
@@ -123,6 +132,24 @@ class Stack {
 
   int64_t diluent_needed(Well well, int64_t ingredient, Concentration target) const {
     return checked(plates_Stack_diluent_needed(&stack_, &well, ingredient, &target)).ok;
+  }
+
+  std::vector<Addition> history_of(Well well) const {
+    detail::Owned<plates_AdditionList> found{checked(plates_Stack_history_of(&stack_, &well)).ok,
+                                             plates_drop_AdditionList};
+    std::vector<Addition> history;
+    for (size_t at = 0; at < found.value.size; at++) {
+      const plates_Addition &each = found.value.data[at];
+      auto from = each.from.is_some ? std::optional(each.from.value) : std::nullopt;
+      history.push_back({each.step, from, each.to, each.volume, detail::to_vector(each.portions)});
+    }
+    return history;
+  }
+
+  std::vector<Well> contributors(Well well) const {
+    detail::Owned<plates_WellList> found{checked(plates_Stack_contributors(&stack_, &well)).ok,
+                                         plates_drop_WellList};
+    return detail::to_vector(found.value);
   }
 
  private:

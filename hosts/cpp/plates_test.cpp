@@ -90,6 +90,17 @@ void the_quoted_diluent_reaches_the_target() {
   EXPECT_REFUSED(stack.diluent_needed(a1, dye, {least, 0}), bad_target);
 }
 
+void a_history_reaches_back_to_the_fill() {
+  Stack stack = dyed_plate();
+  int64_t step = stack.transfer(a1, a2, 40);
+
+  std::vector<Addition> history = stack.history_of(a2);
+  EXPECT(history.size() == 2 && !history[0].from && history[0].volume == 100);
+  EXPECT(history[1].step == step && history[1].from.value().column == 0);
+  EXPECT(history[1].to.column == 1 && history[1].portions.at(0).amount == 400);
+  EXPECT(stack.contributors(a2).size() == 1 && stack.contributors(a1).empty());
+}
+
 void wild_numbers_are_refused_and_dont_abort() {
   Stack stack = dyed_plate();
   EXPECT_REFUSED(stack.add_plate({least, most, most, 0}), bad_format);
@@ -114,6 +125,7 @@ int main() {
   a_refusal_says_why_and_changes_nothing();
   columns_and_plates_are_copied();
   the_quoted_diluent_reaches_the_target();
+  a_history_reaches_back_to_the_fill();
   wild_numbers_are_refused_and_dont_abort();
   a_stack_can_be_moved();
 }
