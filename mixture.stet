@@ -5,6 +5,11 @@ pub type Ingredient = Int
 
 pub data Portion { ingredient: Ingredient, amount: Int }
 
+// How much of an ingredient a list of portions has.
+pub spec fn listed(portions: [Portion], ingredient: Ingredient) -> Int {
+  portions.sum(portion => if portion.ingredient == ingredient { portion.amount } else { 0 })
+}
+
 pub type Mixture { pub readonly volume: Int = 0, amounts: Map<Ingredient, Int> = Map() }
   claim @volume >= 0
   claim every _, amount in @amounts { amount > 0 }
@@ -20,9 +25,17 @@ pub fn Mixture.empty() -> Mixture {
 // Returns none for a negative number, an ingredient that's listed twice, or one with no liquid.
 pub fn Mixture.of(volume: Int, portions: [Portion]) -> Mixture? {
   claim if result is some(mixture) { mixture.volume == volume }
+  claim if result is some(mixture) {
+    every ingredient: Ingredient { mixture.amount(ingredient) == listed(portions, ingredient) }
+  }
 
   var amounts = Map<Ingredient, Int>()
-  for portion in portions {
+  for at, portion in portions {
+    invariant every _, amount in amounts { amount >= 0 }
+    invariant every ingredient: Ingredient {
+      (amounts.get(ingredient) else 0) == listed(portions[..at], ingredient)
+    }
+
     if portion.amount < 0 or amounts.has(portion.ingredient) { return none }
     amounts[portion.ingredient] = portion.amount
   }
@@ -40,6 +53,8 @@ pub fn Mixture.amount(self, ingredient: Ingredient) -> Int {
 
 // Lists the ingredients that are present, in the order of their numbers.
 pub fn Mixture.portions(self) -> List<Portion> {
+  claim every ingredient: Ingredient { listed(result, ingredient) == @amount(ingredient) }
+
   @amounts
     .map((ingredient, amount) => Portion { ingredient, amount })
     .sorted_by(portion => portion.ingredient)

@@ -10,7 +10,7 @@ import ./history { Addition, History }
 import ./layout { Format, Move, Place, Well, added_to, drawn_from, format_at }
 import ./limits { check_transfer, format_of, is_allowed }
 import ./liquids { Liquids }
-import ./mixture { Ingredient, Mixture, Portion }
+import ./mixture { Ingredient, Mixture, Portion, listed }
 import ./patterns { Column, Lanes, column_moves, plate_moves }
 import ./problem { Problem, Shortfall }
 import ./tips { Tip, amount_from, amount_to, are_fair, are_loaded_for, dispense_all, draw_all }
@@ -68,6 +68,15 @@ export fn Stack.fill(edit self, well: Well, volume: Int, portions: [Portion]) ->
     every place: Place {
       spec added = if place == :well(well) { volume } else { 0 }
       @liquids.volume(place) == (old @liquids).volume(place) + added
+    }
+  }
+
+  claim if succeeds {
+    every place: Place {
+      every ingredient: Ingredient {
+        spec added = if place == :well(well) { listed(portions, ingredient) } else { 0 }
+        @liquids.amount(place, ingredient) == (old @liquids).amount(place, ingredient) + added
+      }
     }
   }
 
@@ -175,6 +184,15 @@ export fn Stack.copy_plate(
 export fn Stack.contents(self, place: Place) -> Contents fails Problem {
   claim fails == (place is :well(well) and format_at(@formats, well) is none)
   claim if succeeds { result.volume == @liquids.volume(place) }
+  claim if succeeds {
+    every ingredient: Ingredient {
+      listed(result.portions, ingredient) == @liquids.amount(place, ingredient)
+    }
+  }
+
+  claim if succeeds and place is :well(well) and format_at(@formats, well) is some(format) {
+    result.reachable == max(result.volume - format.dead_volume, 0)
+  }
 
   volume = @liquids.volume(place)
   reachable = match place {
