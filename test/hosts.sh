@@ -14,3 +14,6 @@ compile() {
 # The sanitizers catch a result that the wrapper leaks or frees twice.
 compile plates_test -g -fsanitize=address,undefined -fno-sanitize-recover=all
 dist/plates_test
+
+compile demo -O2
+dist/demo | diff hosts/cpp/demo.expected -

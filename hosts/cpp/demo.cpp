@@ -1,0 +1,62 @@
+// A small planner. It makes a twofold dilution series of a dye, copies that to a 384-well plate, and
+// asks what ended up where. Volumes are in nanoliters and amounts in femtomoles, so a concentration
+// is in micromoles per liter.
+#include <iostream>
+#include <string>
+
+#include "plates.hpp"
+
+using namespace plates;
+
+constexpr int64_t dye = 1;
+constexpr int64_t microliters = 1'000;
+
+static std::string name(Well well) {
+  static const std::string plate_names[] = {"trough", "series", "assay"};
+  return plate_names[well.plate] + " " + char('A' + well.row) + std::to_string(well.column + 1);
+}
+
+int main() {
+  Stack stack;
+  int64_t trough = stack.add_plate({1, 2, 20'000 * microliters, 1'000 * microliters});
+  int64_t series = stack.add_plate({8, 12, 300 * microliters, 10 * microliters});
+  int64_t assay = stack.add_plate({16, 24, 80 * microliters, 5 * microliters});
+
+  // The trough's first channel has the dye at 100 uM, and its second has buffer.
+  stack.fill({trough, 0, 0}, 3'000 * microliters, {{dye, 100 * 3'000 * microliters}});
+  stack.fill({trough, 0, 1}, 12'000 * microliters);
+
+  stack.transfer_column({trough, 0}, {series, 0}, Lanes::all(), 200 * microliters);
+  for (int64_t column = 1; column < 12; column++) {
+    stack.transfer_column({trough, 1}, {series, column}, Lanes::all(), 100 * microliters);
+    stack.transfer_column({series, column - 1}, {series, column}, Lanes::all(), 100 * microliters);
+  }
+
+  // Each well of the series goes to all four of the wells beneath it.
+  stack.copy_plate(series, assay, Lanes::all(), Lanes::all(), 20 * microliters);
+
+  for (int64_t column = 0; column < 8; column += 2) {
+    Well well{assay, 0, column};
+    Concentration found = stack.concentration(well, dye);
+    std::cout << name(well) << ": " << double(found.amount) / found.volume << " uM\n";
+  }
+
+  Well sample{assay, 2, 2};
+  std::cout << name(sample) << " came through:\n";
+  for (Well source : stack.contributors(sample)) std::cout << "  " << name(source) << "\n";
+
+  std::cout << "Its history:\n";
+  for (const Addition &addition : stack.history_of(sample)) {
+    std::cout << "  step " << addition.step << ": " << addition.volume << " nL from "
+              << (addition.from ? name(*addition.from) : "outside") << " to " << name(addition.to)
+              << "\n";
+  }
+
+  std::cout << "To reach 15 uM, add " << stack.diluent_needed(sample, dye, {15, 1}) << " nL\n";
+
+  try {
+    stack.copy_plate(series, assay, Lanes::all(), Lanes::all(), 20 * microliters);
+  } catch (const Refused &refused) {
+    std::cout << "A second copy is refused: " << refused.what() << "\n";
+  }
+}
