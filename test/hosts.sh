@@ -17,3 +17,6 @@ dist/plates_test
 
 compile demo -O2
 dist/demo | diff hosts/cpp/demo.expected -
+
+compile large_test -O2
+dist/large_test

@@ -1,0 +1,76 @@
+// Runs a campaign of about a million moves through the built library, and prints how long each part
+// took.
+#include <cassert>
+#include <chrono>
+#include <cstdio>
+
+#include "plates.hpp"
+
+using namespace plates;
+
+constexpr Format plate_1536{32, 48, 12'000, 1'000};
+constexpr int64_t wells_per_plate = 1536, copies = 500;
+
+template <class Work>
+static void timed(const char *what, Work work) {
+  auto start = std::chrono::steady_clock::now();
+  work();
+  std::chrono::duration<double> taken = std::chrono::steady_clock::now() - start;
+  std::printf("%s: %.2f s\n", what, taken.count());
+}
+
+static Well nth_well(int64_t plate, int64_t n) { return {plate, n / 48, n % 48}; }
+
+// A plate with a different dye in each well is copied many times, and then pooled.
+static void many_plates() {
+  Stack stack;
+  int64_t library = stack.add_plate(plate_1536), pool = stack.add_plate({1, 1, 1'000'000, 0});
+  for (int64_t n = 0; n < wells_per_plate; n++) stack.fill(nth_well(library, n), 12'000, {{n, 36'000}});
+
+  timed("500 copies of a 1536-well plate", [&] {
+    for (int64_t n = 0; n < copies; n++) {
+      stack.copy_plate(library, stack.add_plate(plate_1536), Lanes::all(), Lanes::all(), 20);
+    }
+  });
+
+  timed("the contents and contributors of all of their wells", [&] {
+    for (int64_t plate = pool + 1; plate <= pool + copies; plate++) {
+      for (int64_t n = 0; n < wells_per_plate; n++) {
+        assert(stack.contents(nth_well(plate, n)).portions.at(0).amount == 60);
+        assert(stack.contributors(nth_well(plate, n)).size() == 1);
+      }
+    }
+  });
+
+  timed("1536 dyes pooled, and spread over a plate", [&] {
+    stack.copy_plate(library, pool, Lanes::all(), Lanes::all(), 500);
+    int64_t spread = stack.add_plate(plate_1536);
+    stack.copy_plate(pool, spread, Lanes::all(), Lanes::all(), 500);
+    Well last = nth_well(spread, wells_per_plate - 1);
+    assert(stack.contents(Well{pool, 0, 0}).volume == 0);
+    assert(stack.contributors(last).size() == wells_per_plate + 1);
+  });
+}
+
+static void deep_history() {
+  Stack stack;
+  int64_t plate = stack.add_plate(plate_1536);
+  Well a{plate, 0, 0}, b{plate, 0, 1};
+  stack.fill(a, 5'000, {{1, 1'000'000}});
+  stack.fill(b, 5'000);
+
+  timed("200,000 moves between two wells, and their history", [&] {
+    for (int n = 0; n < 100'000; n++) {
+      stack.transfer(a, b, 333);
+      stack.transfer(b, a, 333);
+    }
+    assert(stack.history_of(a).size() == 200'002);
+  });
+
+  assert(stack.concentration(a, 1).amount + stack.concentration(b, 1).amount == 1'000'000);
+}
+
+int main() {
+  many_plates();
+  deep_history();
+}
