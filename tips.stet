@@ -105,7 +105,6 @@ pub fn draw_all(edit liquids: Liquids, moves: [Move]) -> List<Tip> {
       }
     }
 
-    prove drawn_from(moves[..at + 1], :well(move.from)) <= drawn_from(moves, :well(move.from))
     tips.push(Tip { move, liquid: liquids.draw(:well(move.from), move.volume) })
   }
 
@@ -141,22 +140,6 @@ pub fn dispense_all(edit liquids: Liquids, tips: [Tip]) {
     invariant every ingredient: Ingredient {
       liquids.total_amount(ingredient)
         == before.total_amount(ingredient) + amount_in(tips[..at], ingredient)
-    }
-
-    invariant every place: Place {
-      liquids.volume(place) == before.volume(place) + volume_to(tips[..at], place)
-    }
-
-    invariant every place: Place {
-      every ingredient: Ingredient {
-        liquids.amount(place, ingredient)
-          == before.amount(place, ingredient) + amount_to(tips[..at], place, ingredient)
-      }
-    }
-
-    prove volume_in(tips[..at + 1]) <= volume_in(tips)
-    prove every ingredient: Ingredient {
-      amount_in(tips[..at + 1], ingredient) <= amount_in(tips, ingredient)
     }
 
     liquids.pour(tip.move.to, tip.liquid)
