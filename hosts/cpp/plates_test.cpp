@@ -2,6 +2,7 @@
 #include <cstdio>
 #include <cstdlib>
 #include <limits>
+#include <thread>
 
 #include "plates.hpp"
 
@@ -118,6 +119,21 @@ void a_stack_can_be_moved() {
   EXPECT(third.contents(a1).volume == 100);
 }
 
+void several_threads_can_read_at_once() {
+  Stack stack = dyed_plate();
+  stack.transfer(a1, a2, 40);
+
+  std::vector<std::thread> readers;
+  for (int reader = 0; reader < 4; reader++) {
+    readers.emplace_back([&stack] {
+      for (int n = 0; n < 1000; n++) {
+        EXPECT(stack.contents(a2).portions.at(0).amount == 400 && stack.history_of(a2).size() == 2);
+      }
+    });
+  }
+  for (std::thread &reader : readers) reader.join();
+}
+
 }  // namespace
 
 int main() {
@@ -128,4 +144,5 @@ int main() {
   a_history_reaches_back_to_the_fill();
   wild_numbers_are_refused_and_dont_abort();
   a_stack_can_be_moved();
+  several_threads_can_read_at_once();
 }
