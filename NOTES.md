@@ -6,6 +6,8 @@
   transfer can't be drawn by that transfer, and a serial dilution takes a call for each step.
 - **Is an ingredient's amount a part of the volume?** We assume not. It has a unit of its own, such
   as femtomoles in a volume of nanoliters, and plain diluent is volume with no ingredients.
+- **Should a plate copy skip empty wells?** We assume not: an empty source is an overdraw, and stops
+  the whole copy. For a partly filled plate, the caller lists the moves.
 
 ## Rules that must always hold
 1. A transfer never changes the total volume, or the total of any ingredient, across the wells and
@@ -17,3 +19,24 @@
    ingredient, to the nearest whole unit.
 5. The diluent that's quoted is the least that brings a well down to the target, and it fits.
 6. A well's history has everything that went into the mixture that's there now, and nothing else.
+
+## Other rules
+- A share that's exactly halfway between two whole units rounds to the even one.
+- Tips that draw from the same well draw in turn, each from what the last one left. A column goes
+  from the top down, and a plate a column at a time, from the left.
+- A move or a fill of no volume is accepted, and leaves nothing in any history.
+- A well may be its own destination. That shows in its history, but a well is never listed as its
+  own contributor.
+- A well's history starts afresh when it's drawn dry. If a dead volume is left, so is its history.
+- A history lists what went in, and not what was drawn out. A well that gave only diluent, or a
+  trace that rounded to nothing, still contributed. The waste has no history.
+- Nothing can be drawn from the waste, and it never overflows.
+- A fill is refused if it lists an ingredient twice, has an ingredient but no volume, or would take
+  the stack's total volume, or its total of an ingredient, past the largest 64-bit integer.
+- Two plates line up if one's rows are a multiple of the other's, and for a plate copy their columns
+  too. Others, such as 48 wells and 96, are refused.
+- Diluent is taken to have none of the ingredient. A well that would meet the target with a unit
+  less of liquid is refused as already weaker. If the diluent wouldn't fit, the refusal says how
+  much it would be.
+- When several moves of a transfer are at fault, the refusal is for the first bad draw, or failing
+  that the first bad dispense. What it calls available is what the earlier moves left.
