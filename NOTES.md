@@ -21,6 +21,8 @@
 6. A well's history has everything that went into the mixture that's there now, and nothing else.
 
 ## Other rules
+- A plate needs a row, a column and a capacity of at least 1. Its dead volume is anything from 0 to
+  the whole capacity, in which case its wells take liquid and never give any.
 - A share that's exactly halfway between two whole units rounds to the even one.
 - Tips that draw from the same well draw in turn, each from what the last one left. A column goes
   from the top down, and a plate a column at a time, from the left.

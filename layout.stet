@@ -19,6 +19,14 @@ pub fn Format.is_valid(self) -> Bool {
 
 // Returns the format of the well's plate, or none if there's no such well.
 pub fn format_at(formats: [Format], well: Well) -> Format? {
+  // Most other claims use this function to say which wells exist, so it needs claims of its own.
+  claim if result is some(found) { formats.get(well.plate) == found }
+  claim (result is not none) == any plate, each_format in formats {
+    well.plate == plate
+      and 0 <= well.row <= each_format.rows - 1
+      and 0 <= well.column <= each_format.columns - 1
+  }
+
   format = try formats.get(well.plate)
   if 0 <= well.row < format.rows and 0 <= well.column < format.columns { format } else { none }
 }

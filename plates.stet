@@ -46,7 +46,12 @@ export fn Stack.new() -> Stack {
 
 // Adds an empty plate, and returns its number.
 export fn Stack.add_plate(edit self, format: Format) -> Int fails Problem {
-  claim succeeds == format.is_valid()
+  // This is spelled out apart from Format.is_valid, so that a slip there can't change the rule too.
+  claim succeeds
+    == (min(format.rows, format.columns) >= 1
+      and format.capacity >= max(format.dead_volume, 1)
+      and format.dead_volume >= 0)
+  claim if fails { fails :bad_format }
   claim if succeeds {
     result == old @formats.size and @formats == old @formats + [format]
   }

@@ -34,6 +34,20 @@ test "an impossible plate is refused" {
   expect stack.add_plate(format) fails :bad_format
 }
 
+test "a plate at the edge of what's possible is accepted, and its last well can be filled" {
+  most = Int.max_value()
+  format = each(
+    Format { rows: 1, columns: 1, capacity: 1, dead_volume: 0 },
+    Format { ..plate_96, dead_volume: 200 },
+    Format { rows: most, columns: most, capacity: most, dead_volume: most },
+  )
+
+  var stack = stack_of([format])
+  last = Well { plate: 0, row: format.rows - 1, column: format.columns - 1 }
+  stack.fill(last, format.capacity, [])
+  expect stack.contents(:well(last)).reachable == format.capacity - format.dead_volume
+}
+
 test "a well outside the stack is refused" {
   well = each(
     Well { ..a1, plate: -1 },
