@@ -26,6 +26,7 @@
 - A share that's exactly halfway between two whole units rounds to the even one.
 - Tips that draw from the same well draw in turn, each from what the last one left. A column goes
   from the top down, and a plate a column at a time, from the left.
+- Any 64-bit number can name an ingredient, even a negative one.
 - A move or a fill of no volume is accepted, and leaves nothing in any history.
 - A well may be its own destination. That shows in its history, but a well is never listed as its
   own contributor.
@@ -33,8 +34,9 @@
 - A history lists what went in, and not what was drawn out. A well that gave only diluent, or a
   trace that rounded to nothing, still contributed. The waste has no history.
 - Nothing can be drawn from the waste, and it never overflows.
-- A fill is refused if it lists an ingredient twice, has an ingredient but no volume, or would take
-  the stack's total volume, or its total of an ingredient, past the largest 64-bit integer.
+- A fill of a real well is refused only if it has a negative volume or amount, lists an ingredient
+  twice, has an ingredient but no volume, doesn't fit, or would take the stack's total volume, or
+  its total of an ingredient, past the largest 64-bit integer.
 - Two plates line up if one's rows are a multiple of the other's, and for a plate copy their columns
   too. Others, such as 48 wells and 96, are refused.
 - Diluent is taken to have none of the ingredient. A well that would meet the target with a unit

@@ -10,6 +10,14 @@ pub spec fn listed(portions: [Portion], ingredient: Ingredient) -> Int {
   portions.sum(portion => if portion.ingredient == ingredient { portion.amount } else { 0 })
 }
 
+// Whether a liquid has no negative number, no ingredient twice, and none without some volume.
+pub spec fn is_possible_liquid(volume: Int, portions: [Portion]) -> Bool {
+  volume >= 0 and every at, portion in portions {
+    (portion.amount == 0 or (portion.amount > 0 and volume > 0))
+      and every earlier in portions[..at] { earlier.ingredient != portion.ingredient }
+  }
+}
+
 pub type Mixture { pub readonly volume: Int = 0, amounts: Map<Ingredient, Int> = Map() }
   claim @volume >= 0
   claim every _, amount in @amounts { amount > 0 }
@@ -24,6 +32,7 @@ pub fn Mixture.empty() -> Mixture {
 
 // Returns none for a negative number, an ingredient that's listed twice, or one with no liquid.
 pub fn Mixture.of(volume: Int, portions: [Portion]) -> Mixture? {
+  claim (result is not none) == is_possible_liquid(volume, portions)
   claim if result is some(mixture) { mixture.volume == volume }
   claim if result is some(mixture) {
     every ingredient: Ingredient { mixture.amount(ingredient) == listed(portions, ingredient) }
@@ -34,6 +43,12 @@ pub fn Mixture.of(volume: Int, portions: [Portion]) -> Mixture? {
     invariant every _, amount in amounts { amount >= 0 }
     invariant every ingredient: Ingredient {
       (amounts.get(ingredient) else 0) == listed(portions[..at], ingredient)
+    }
+
+    invariant is_possible_liquid(1, portions[..at])
+    invariant every done in portions[..at] { amounts.get(done.ingredient) == done.amount }
+    invariant every ingredient, amount in amounts {
+      any done in portions[..at] { done.ingredient == ingredient and done.amount == amount }
     }
 
     if portion.amount < 0 or amounts.has(portion.ingredient) { return none }

@@ -10,7 +10,7 @@ import ./history { Addition, History }
 import ./layout { Format, Move, Place, Well, added_to, drawn_from, format_at }
 import ./limits { check_transfer, format_of, is_allowed }
 import ./liquids { Liquids }
-import ./mixture { Ingredient, Mixture, Portion, listed }
+import ./mixture { Ingredient, Mixture, Portion, is_possible_liquid, listed }
 import ./patterns { Column, Lanes, column_moves, plate_moves }
 import ./problem { Problem, Shortfall }
 import ./tips { Tip, amount_from, amount_to, are_fair, are_loaded_for, dispense_all, draw_all }
@@ -68,11 +68,32 @@ export fn Stack.add_plate(edit self, format: Format) -> Int fails Problem {
 // is empty for plain diluent.
 export fn Stack.fill(edit self, well: Well, volume: Int, portions: [Portion]) -> ignorable Int
     fails Problem {
+  spec before = old @liquids
+  spec format = format_at(old @formats, well)
+  spec fits = before.volume(:well(well)) + volume <= (format?.capacity else 0)
+  spec is_countable = before.total_volume() + volume <= Int.max_value()
+    and every ingredient: Ingredient {
+      before.total_amount(ingredient) + listed(portions, ingredient) <= Int.max_value()
+    }
+
+  // These are the only refusals.
+  claim if format is none {
+    fails :no_such_well(missing) and missing == well
+  } else if not is_possible_liquid(volume, portions) {
+    fails :bad_liquid
+  } else if not fits {
+    fails :overflow(_)
+  } else if not is_countable {
+    fails :too_large
+  } else {
+    succeeds
+  }
+
   claim if fails { identical(self, old self) }
   claim if succeeds {
     every place: Place {
       spec added = if place == :well(well) { volume } else { 0 }
-      @liquids.volume(place) == (old @liquids).volume(place) + added
+      @liquids.volume(place) == before.volume(place) + added
     }
   }
 
@@ -80,7 +101,7 @@ export fn Stack.fill(edit self, well: Well, volume: Int, portions: [Portion]) ->
     every place: Place {
       every ingredient: Ingredient {
         spec added = if place == :well(well) { listed(portions, ingredient) } else { 0 }
-        @liquids.amount(place, ingredient) == (old @liquids).amount(place, ingredient) + added
+        @liquids.amount(place, ingredient) == before.amount(place, ingredient) + added
       }
     }
   }

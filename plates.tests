@@ -88,6 +88,20 @@ test "an impossible liquid is refused" {
   expect stack.fill(a1, 0, dyed(1)) fails :bad_liquid
 }
 
+test "any number can name an ingredient" {
+  portions =
+    [Int.min_value(), -1, 0, Int.max_value()].map(ingredient => Portion { ingredient, amount: 8 })
+  var stack = stack_of([plate_96])
+  stack.fill(a1, 100, portions.reversed())
+  expect stack.contents(:well(a1)).portions == portions
+}
+
+test "an amount of 0 needs no volume, but still counts as listing its ingredient" {
+  var stack = stack_of([plate_96])
+  expect stack.fill(a1, 0, dyed(0)) == 1
+  expect stack.fill(a1, 5, dyed(0) + dyed(1)) fails :bad_liquid
+}
+
 test "a stack's totals have to fit in an Int" {
   most = Int.max_value()
   var stack = stack_of([Format { ..plate_96, capacity: most }])
