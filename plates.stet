@@ -30,8 +30,9 @@ pub type Stack { formats: List<Format>, liquids: Liquids, supplied: Mixture, his
   claim every well: Well {
     @liquids.volume(:well(well)) <= (format_at(@formats, well)?.capacity else 0)
   }
-  // Only a fill changes the totals, and a call that's refused changes nothing at all.
+  // Only a fill changes the totals, a plate keeps its format, and a refused call changes nothing.
   claim every method except [fill] { identical(@supplied, old @supplied) }
+  claim every method except [add_plate] { @formats == old @formats }
   claim every method {
     if fails { identical(self, old self) }
   }
@@ -120,35 +121,35 @@ export fn Stack.fill(edit self, well: Well, volume: Int, portions: [Portion]) ->
   @history.record_fill(well, liquid)
 }
 
+// Whether this is what `before` becomes in one transfer of just these moves.
+spec fn Stack.is_after(self, before: Stack, moves: [Move]) -> Bool {
+  has_volumes = every place: Place {
+    @liquids.volume(place)
+      == before.liquids.volume(place) - drawn_from(moves, place) + added_to(moves, place)
+  }
+
+  // Each tip carries a fair share from its source to its destination, and nothing else moves.
+  has_volumes and any loaded: List<Tip> {
+    are_loaded_for(loaded, moves) and are_fair(loaded, before.liquids) and every place: Place {
+      every ingredient: Ingredient {
+        @liquids.amount(place, ingredient)
+          == before.liquids.amount(place, ingredient)
+            - amount_from(loaded, place, ingredient)
+            + amount_to(loaded, place, ingredient)
+      }
+    }
+  }
+}
+
 // Makes all of the moves or none of them. Every tip draws before any dispenses.
 export fn Stack.transfer_all(edit self, moves: [Move]) -> ignorable Int fails Problem {
   spec before = old @liquids
   claim succeeds == is_allowed(old @formats, before, moves)
+  claim if succeeds { @is_after(old self, moves) }
   claim if fails { identical(self, old self) }
   claim @liquids.total_volume() == before.total_volume()
   claim every ingredient: Ingredient {
     @liquids.total_amount(ingredient) == before.total_amount(ingredient)
-  }
-
-  claim if succeeds {
-    every place: Place {
-      @liquids.volume(place)
-        == before.volume(place) - drawn_from(moves, place) + added_to(moves, place)
-    }
-  }
-
-  // Each tip carries a fair share from its source to its destination, and nothing else moves.
-  claim if succeeds {
-    any loaded: List<Tip> {
-      are_loaded_for(loaded, moves) and are_fair(loaded, before) and every place: Place {
-        every ingredient: Ingredient {
-          @liquids.amount(place, ingredient)
-            == before.amount(place, ingredient)
-              - amount_from(loaded, place, ingredient)
-              + amount_to(loaded, place, ingredient)
-        }
-      }
-    }
   }
 
   // A well that goes down still has all of its dead volume.
@@ -180,6 +181,10 @@ export fn Stack.transfer_all(edit self, moves: [Move]) -> ignorable Int fails Pr
 // Moves liquid from one well to another, or to the waste.
 export fn Stack.transfer(edit self, from: Well, to: Place, volume: Int) -> ignorable Int
     fails Problem {
+  spec moves = [Move { from, to, volume }]
+  claim succeeds == is_allowed(old @formats, old @liquids, moves)
+  claim if succeeds { @is_after(old self, moves) }
+
   @transfer_all([Move { from, to, volume }])
 }
 

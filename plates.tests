@@ -136,6 +136,15 @@ test "a transfer carries its share of the dye, to a well or to the waste" {
   expect stack.contents(:waste) == Contents { volume: 30, reachable: 0, portions: dyed(30) }
 }
 
+test "a single transfer passes its volume on as it is, however large, and refuses a negative one" {
+  most = Int.max_value()
+  var stack = stack_of([Format { ..plate_96, capacity: most }])
+  stack.fill(a1, most, dyed(most))
+  expect stack.transfer(a1, :well(a2), -1) fails :negative_volume
+  stack.transfer(a1, :well(a2), most - 10)
+  expect stack.held(:well(a1)) == (10, 10) and stack.held(:well(a2)) == (most - 10, most - 10)
+}
+
 test "a transfer whose last move is refused changes nothing" {
   var stack = stack_of([plate_96])
   stack.fill(a1, 100, dyed(1000))
