@@ -11,11 +11,105 @@ pub data Column { plate: Int, column: Int }
 // `only(0)`.
 pub type Lanes = all | only(Int)
 
+// A plate that isn't there has no rows, and so lines up with nothing.
+spec fn rows_of(formats: [Format], plate: Int) -> Int { formats.get(plate)?.rows else 0 }
+
+// Whether one count is a multiple of the other, and the denser plate has the lanes that are picked.
+spec fn lines_up(from_count: Int, to_count: Int, lanes: Lanes) -> Bool {
+  if from_count <= 0 or to_count <= 0 { return false }
+  (from_count % to_count == 0 or to_count % from_count == 0) and match lanes {
+    :all => true
+    :only(offset) => 0 <= offset < max(from_count / to_count, to_count / from_count)
+  }
+}
+
+// Whether lane `dense` is one of those under lane `sparse`, and is picked.
+spec fn lies_over(
+  sparse: Int,
+  sparse_count: Int,
+  dense: Int,
+  dense_count: Int,
+  lanes: Lanes,
+) -> Bool {
+  if not 0 <= sparse < sparse_count { return false }
+  ratio = dense_count / sparse_count
+  match lanes {
+    :all => sparse * ratio <= dense < sparse * ratio + ratio
+    :only(offset) => dense == sparse * ratio + offset
+  }
+}
+
+spec fn are_paired(from: Int, from_count: Int, to: Int, to_count: Int, lanes: Lanes) -> Bool {
+  if from_count <= to_count {
+    lies_over(from, from_count, to, to_count, lanes)
+  } else {
+    lies_over(to, to_count, from, from_count, lanes)
+  }
+}
+
+// Whether the moves go a column at a time from the left, and down each one. So none comes twice.
+spec fn are_in_order(moves: [Move]) -> Bool {
+  every j in 0..moves.size {
+    every i in 0..j { comes_before(moves[i], moves[j]) }
+  }
+}
+
+spec fn comes_before(a: Move, b: Move) -> Bool {
+  a.to is :well(a_to)
+    and b.to is :well(b_to)
+    and (a.from.column, a_to.column, a.from.row, a_to.row)
+      < (b.from.column, b_to.column, b.from.row, b_to.row)
+}
+
+pub spec fn rows_line_up(formats: [Format], from: Int, to: Int, rows: Lanes) -> Bool {
+  lines_up(rows_of(formats, from), rows_of(formats, to), rows)
+}
+
+// Whether these are all of the moves of a column transfer, in order. Only one list is.
+pub spec fn are_column_moves(
+  moves: [Move],
+  formats: [Format],
+  from: Column,
+  to: Column,
+  rows: Lanes,
+  volume: Int,
+) -> Bool {
+  are_in_order(moves) and every move: Move {
+    moves.has(move)
+      == (move.volume == volume
+        and move.to is :well(target)
+        and move.from.plate == from.plate
+        and move.from.column == from.column
+        and target.plate == to.plate
+        and target.column == to.column
+        and are_paired(
+          move.from.row,
+          rows_of(formats, from.plate),
+          target.row,
+          rows_of(formats, to.plate),
+          rows,
+        ))
+  }
+}
+
 // A row of the source and the row of the destination that it goes to, or the same for columns.
 data LanePair { from: Int, to: Int }
 
+spec fn are_ascending(pairs: [LanePair]) -> Bool {
+  every j in 0..pairs.size {
+    every i in 0..j { (pairs[i].from, pairs[i].to) < (pairs[j].from, pairs[j].to) }
+  }
+}
+
 fn pair_lanes(from_count: Int, to_count: Int, lanes: Lanes) -> List<LanePair> fails Problem {
   proved require from_count > 0 and to_count > 0
+  claim succeeds == lines_up(from_count, to_count, lanes)
+  claim if succeeds { are_ascending(result) }
+  claim if succeeds {
+    every pair: LanePair {
+      result.has(pair) == are_paired(pair.from, from_count, pair.to, to_count, lanes)
+    }
+  }
 
   sparse_count = min(from_count, to_count)
   dense_count = max(from_count, to_count)
@@ -25,6 +119,13 @@ fn pair_lanes(from_count: Int, to_count: Int, lanes: Lanes) -> List<LanePair> fa
 
   var pairs = List<LanePair>()
   for dense in 0..dense_count {
+    invariant are_ascending(pairs)
+    invariant every pair: LanePair {
+      pairs.has(pair)
+        == (are_paired(pair.from, from_count, pair.to, to_count, lanes)
+          and (if from_count < to_count { pair.to } else { pair.from }) < dense)
+    }
+
     if lanes is :only(offset) and dense % ratio != offset { continue }
     sparse = dense / ratio
     pairs.push(
@@ -50,6 +151,18 @@ fn moves_between(
   columns: [LanePair],
   volume: Int,
 ) -> List<Move> {
+  proved require are_ascending(rows) and are_ascending(columns)
+  claim are_in_order(result)
+  claim every move: Move {
+    result.has(move)
+      == (move.volume == volume
+        and move.to is :well(to)
+        and move.from.plate == from_plate
+        and to.plate == to_plate
+        and rows.has(LanePair { from: move.from.row, to: to.row })
+        and columns.has(LanePair { from: move.from.column, to: to.column }))
+  }
+
   columns.flat_map(column => rows.map(row => Move {
     from: Well { plate: from_plate, row: row.from, column: column.from },
     to: :well(Well { plate: to_plate, row: row.to, column: column.to }),
@@ -66,6 +179,8 @@ pub fn column_moves(
   volume: Int,
 ) -> List<Move> fails Problem {
   proved require every format in formats { format.is_valid() }
+  claim succeeds == rows_line_up(formats, from.plate, to.plate, rows)
+  claim if succeeds { are_column_moves(result, formats, from, to, rows, volume) }
 
   source = plate_format(formats, from.plate)
   target = plate_format(formats, to.plate)

@@ -216,6 +216,19 @@ test "one short or full well stops a whole column, or a whole plate" {
   expect stack.held(:well(short)) == (30, 300) and stack.held(:well(full)) == (200, 200)
 }
 
+test "a column transfer passes its volume on as it is, however large, and refuses a negative one" {
+  volume = Int.max_value() / 2
+  var stack = stack_of([Format { rows: 2, columns: 2, capacity: volume, dead_volume: 0 }])
+  for row in 0..2 { stack.fill(Well { ..a1, row }, volume, dyed(row)) }
+  (left, right) = (Column { plate: 0, column: 0 }, Column { plate: 0, column: 1 })
+  expect stack.transfer_column(left, right, :all, -1) fails :negative_volume
+  expect stack.transfer_column(left, right, :all, volume + 1) fails :overdraw(_)
+  stack.transfer_column(left, right, :all, volume)
+  for row in 0..2 {
+    expect stack.held(:well(Well { ..a2, row })) == (volume, row)
+  }
+}
+
 fn per(amount: Int, volume: Int) -> Concentration { Concentration { amount, volume } }
 
 test "a concentration counts the liquid that a tip can't reach" {
