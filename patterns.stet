@@ -1,6 +1,6 @@
 // Spells out a column transfer or a plate copy as single moves.
 
-import ./layout { Format, Move, Well }
+import ./layout { Format, Move, Well, format_at }
 import ./problem { Problem }
 
 pub data Column { plate: Int, column: Int }
@@ -13,6 +13,8 @@ pub type Lanes = all | only(Int)
 
 // A plate that isn't there has no rows, and so lines up with nothing.
 spec fn rows_of(formats: [Format], plate: Int) -> Int { formats.get(plate)?.rows else 0 }
+
+spec fn columns_of(formats: [Format], plate: Int) -> Int { formats.get(plate)?.columns else 0 }
 
 // Whether one count is a multiple of the other, and the denser plate has the lanes that are picked.
 spec fn lines_up(from_count: Int, to_count: Int, lanes: Lanes) -> Bool {
@@ -92,6 +94,50 @@ pub spec fn are_column_moves(
   }
 }
 
+pub spec fn plates_line_up(
+  formats: [Format],
+  from: Int,
+  to: Int,
+  rows: Lanes,
+  columns: Lanes,
+) -> Bool {
+  rows_line_up(formats, from, to, rows)
+    and lines_up(columns_of(formats, from), columns_of(formats, to), columns)
+}
+
+// The same for a plate copy.
+pub spec fn are_plate_moves(
+  moves: [Move],
+  formats: [Format],
+  from: Int,
+  to: Int,
+  rows: Lanes,
+  columns: Lanes,
+  volume: Int,
+) -> Bool {
+  are_in_order(moves) and every move: Move {
+    moves.has(move)
+      == (move.volume == volume
+        and move.to is :well(target)
+        and move.from.plate == from
+        and target.plate == to
+        and are_paired(
+          move.from.row,
+          rows_of(formats, from),
+          target.row,
+          rows_of(formats, to),
+          rows,
+        )
+        and are_paired(
+          move.from.column,
+          columns_of(formats, from),
+          target.column,
+          columns_of(formats, to),
+          columns,
+        ))
+  }
+}
+
 // A row of the source and the row of the destination that it goes to, or the same for columns.
 data LanePair { from: Int, to: Int }
 
@@ -111,6 +157,20 @@ fn pair_lanes(from_count: Int, to_count: Int, lanes: Lanes) -> List<LanePair> fa
     }
   }
 
+  // No lane is left out of a full copy, and one that picks an offset uses no lane twice.
+  claim if succeeds and lanes == :all { result.size == max(from_count, to_count) }
+  claim if succeeds and lanes != :all {
+    every a in result {
+      every b in result { (a.from == b.from) == (a.to == b.to) }
+    }
+  }
+
+  // Between plates that match, liquid stays in its own lane.
+  claim if succeeds and from_count == to_count {
+    every lane in 0..from_count { result.has(LanePair { from: lane, to: lane }) }
+      and every pair in result { pair.from == pair.to }
+  }
+
   sparse_count = min(from_count, to_count)
   dense_count = max(from_count, to_count)
   if dense_count % sparse_count != 0 { fail :mismatched_plates }
@@ -120,6 +180,7 @@ fn pair_lanes(from_count: Int, to_count: Int, lanes: Lanes) -> List<LanePair> fa
   var pairs = List<LanePair>()
   for dense in 0..dense_count {
     invariant are_ascending(pairs)
+    invariant if lanes == :all { pairs.size == dense }
     invariant every pair: LanePair {
       pairs.has(pair)
         == (are_paired(pair.from, from_count, pair.to, to_count, lanes)
@@ -204,6 +265,19 @@ pub fn plate_moves(
   volume: Int,
 ) -> List<Move> fails Problem {
   proved require every format in formats { format.is_valid() }
+  claim succeeds == plates_line_up(formats, from, to, rows, columns)
+  claim if succeeds {
+    are_plate_moves(result, formats, from, to, rows, columns, volume)
+  }
+
+  // A copy never asks for a well that's off either plate.
+  claim if succeeds {
+    every move in result {
+      format_at(formats, move.from) is not none
+        and move.to is :well(well)
+        and format_at(formats, well) is not none
+    }
+  }
 
   source = plate_format(formats, from)
   target = plate_format(formats, to)

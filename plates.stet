@@ -11,7 +11,10 @@ import ./layout { Format, Move, Place, Well, added_to, drawn_from, format_at }
 import ./limits { check_transfer, format_of, is_allowed }
 import ./liquids { Liquids }
 import ./mixture { Ingredient, Mixture, Portion, is_possible_liquid, listed }
-import ./patterns { Column, Lanes, are_column_moves, column_moves, plate_moves, rows_line_up }
+import ./patterns {
+  Column, Lanes, are_column_moves, are_plate_moves, column_moves, plate_moves, plates_line_up,
+  rows_line_up,
+}
 import ./problem { Problem, Shortfall }
 import ./tips { Tip, amount_from, amount_to, are_fair, are_loaded_for, dispense_all, draw_all }
 
@@ -219,6 +222,17 @@ export fn Stack.copy_plate(
   columns: Lanes,
   volume: Int,
 ) -> ignorable Int fails Problem {
+  spec formats = old @formats
+  claim if plates_line_up(formats, from, to, rows, columns) {
+    any moves: List<Move> {
+      are_plate_moves(moves, formats, from, to, rows, columns, volume)
+        and succeeds == is_allowed(formats, old @liquids, moves)
+        and (fails or @is_after(old self, moves))
+    }
+  } else {
+    fails
+  }
+
   @transfer_all(plate_moves(@formats, from, to, rows, columns, volume))
 }
 

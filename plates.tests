@@ -229,6 +229,19 @@ test "a column transfer passes its volume on as it is, however large, and refuse
   }
 }
 
+test "a plate copy passes its volume on as it is, however large, and refuses a negative one" {
+  volume = Int.max_value() / 2
+  strip = Format { rows: 1, columns: 2, capacity: volume, dead_volume: 0 }
+  var stack = stack_of([strip, strip])
+  for well in [a1, a2] { stack.fill(well, volume, dyed(well.column)) }
+  expect stack.copy_plate(0, 1, :all, :all, -1) fails :negative_volume
+  expect stack.copy_plate(0, 1, :all, :all, volume + 1) fails :overdraw(_)
+  stack.copy_plate(0, 1, :all, :all, volume)
+  for well in [a1, a2] {
+    expect stack.held(:well(Well { ..well, plate: 1 })) == (volume, well.column)
+  }
+}
+
 fn per(amount: Int, volume: Int) -> Concentration { Concentration { amount, volume } }
 
 test "a concentration counts the liquid that a tip can't reach" {
