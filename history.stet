@@ -15,6 +15,51 @@ type Entry { addition: Addition, onto: Size?, out_of: Size? }
 
 // `latest` has an entry for each well that isn't dry.
 pub type History { entries: List<Entry>, latest: Map<Well, Size>, steps: Int }
+  // Links lead to real entries, and only backward.
+  claim every at, entry in @entries { is_below(entry.onto, at) and is_below(entry.out_of, at) }
+  claim every well: Well { is_below(@latest.get(well), @entries.size) }
+
+spec fn is_below(link: Size?, limit: Int) -> Bool { (link else -1) < limit }
+
+// Whether following links from `link` can get to the entry at `at`.
+spec fn leads_to(entries: [Entry], link: Size?, at: Int) -> Bool {
+  decreases (link else -1) + 1
+  claim if result { 0 <= at <= (link else -1) < entries.size }
+
+  top = link else return false
+  entry = entries.get(top) else return false
+  top == at
+    or (is_below(entry.onto, top) and leads_to(entries, entry.onto, at))
+    or (is_below(entry.out_of, top) and leads_to(entries, entry.out_of, at))
+}
+
+// Every addition to any well, oldest first.
+pub spec fn History.log(self) -> [Addition] { @entries.map(entry => entry.addition) }
+
+// Whether the addition at this position of the log is part of the well's history.
+pub spec fn History.is_behind(self, well: Well, at: Int) -> Bool {
+  leads_to(@entries, @latest.get(well), at)
+}
+
+// Whether these are just the additions behind the well, each once, oldest first.
+pub spec fn History.lists(self, well: Well, additions: [Addition]) -> Bool {
+  any positions: List<Size> {
+    positions.strictly_sorted((a, b) => a < b)
+      and (every at: Size { positions.has(at) == @is_behind(well, at) })
+      and additions.size == positions.size
+      and every nth, at in positions { @log().get(at) == additions[nth] }
+  }
+}
+
+// Whether a move out of `source` is part of the well's history.
+pub spec fn History.has_passed_through(self, well: Well, source: Well) -> Bool {
+  any at, addition in @log() { @is_behind(well, at) and addition.from == source }
+}
+
+// Whether the wells go by plate, row and column, with none twice.
+pub spec fn are_in_order(wells: [Well]) -> Bool {
+  wells.strictly_sorted((a, b) => (a.plate, a.row, a.column) < (b.plate, b.row, b.column))
+}
 
 pub fn History.new() -> History { History { entries: [], latest: Map(), steps: 0 } }
 
@@ -43,6 +88,9 @@ pub fn History.record_transfer(edit self, tips: [Tip], left: Liquids) -> Int {
 }
 
 fn History.append(edit self, from: Well?, to: Well, liquid: Mixture, out_of: Size?) {
+  proved require is_below(out_of, @entries.size)
+  claim @entries.size >= old @entries.size
+
   if liquid.volume == 0 { return }
 
   addition = Addition { step: @steps, from, to, volume: liquid.volume, portions: liquid.portions() }
@@ -50,34 +98,98 @@ fn History.append(edit self, from: Well?, to: Well, liquid: Mixture, out_of: Siz
   @entries.push(Entry { addition, onto, out_of })
 }
 
-fn History.entry(self, at: Size) -> read Entry {
-  @entries.get(at) else panic("an entry is never removed")
-}
-
 // Returns the positions of the entries behind a well's mixture, each once, in no particular order.
 // It's a loop because a history can be far deeper than the caller's stack.
 fn History.ancestry(self, well: Well) -> List<Size> {
+  claim every at: Size { result.has(at) == @is_behind(well, at) }
+  claim every j in 0..result.size {
+    every i in 0..j { result[i] != result[j] }
+  }
+
   var seen = Set<Size>(), pending = List<Size>()
   if @latest.get(well) is some(latest) { pending.push(latest) }
   while pending.pop() is some(at) {
+    invariant every found in seen { @is_behind(well, found) }
+    invariant every found in pending { @is_behind(well, found) }
+    invariant is_met(@latest.get(well), seen, pending)
+    invariant every found in seen {
+      is_met(@entries[found].onto, seen, pending) and is_met(@entries[found].out_of, seen, pending)
+    }
+
     if seen.has(at) { continue }
     seen.add(at)
-    entry = @entry(at)
+    entry = @entries[at]
+    proof links_lead_on(self, @latest.get(well), at)
     if entry.onto is some(onto) { pending.push(onto) }
     if entry.out_of is some(out_of) { pending.push(out_of) }
   }
 
+  proof nothing_is_missed(self, @latest.get(well), seen)
   seen.keys()
 }
 
+spec fn is_met(link: Size?, seen: Set<Size>, pending: [Size]) -> Bool {
+  at = link else return true
+  seen.has(at) or pending.has(at)
+}
+
+proof fn links_lead_on(history: History, link: Size?, at: Size) {
+  require leads_to(history.entries, link, at)
+  decreases (link else -1) + 1
+  claim if history.entries[at].onto is some(next) { leads_to(history.entries, link, next) }
+  claim if history.entries[at].out_of is some(next) { leads_to(history.entries, link, next) }
+
+  if link is some(top) and top != at {
+    entry = history.entries[top]
+    links_lead_on(
+      history,
+      if leads_to(history.entries, entry.onto, at) { entry.onto } else { entry.out_of },
+      at,
+    )
+  }
+}
+
+proof fn nothing_is_missed(history: History, link: Size?, seen: Set<Size>) {
+  require is_met(link, seen, [])
+  require every found in seen {
+    history.entries.get(found) is some(entry)
+      and is_met(entry.onto, seen, [])
+      and is_met(entry.out_of, seen, [])
+  }
+
+  decreases (link else -1) + 1
+  claim every at: Size {
+    if leads_to(history.entries, link, at) { seen.has(at) }
+  }
+
+  if link is some(top) {
+    nothing_is_missed(history, history.entries[top].onto, seen)
+    nothing_is_missed(history, history.entries[top].out_of, seen)
+  }
+}
+
 pub fn History.additions(self, well: Well) -> List<Addition> {
-  @ancestry(well).sorted().map(at => @entry(at).addition)
+  claim @lists(well, result)
+
+  @ancestry(well).sorted().map(at => @entries[at].addition)
 }
 
 pub fn History.contributors(self, well: Well) -> List<Well> {
+  claim are_in_order(result)
+  claim every source: Well {
+    result.has(source) == (source != well and @has_passed_through(well, source))
+  }
+
   var sources = Set<Well>()
-  for at in @ancestry(well) {
-    if @entry(at).addition.from is some(from) and from != well { sources.add(from) }
+  ancestry = @ancestry(well)
+  for done, at in ancestry {
+    invariant every source: Well {
+      sources.has(source)
+        == (source != well
+          and any found in ancestry[..done] { @entries[found].addition.from == source })
+    }
+
+    if @entries[at].addition.from is some(from) and from != well { sources.add(from) }
   }
 
   sources.keys().sorted_by(source => (source.plate, source.row, source.column))

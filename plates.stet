@@ -6,7 +6,7 @@
 // which counts from 1 and is how a history refers to it.
 
 import ./dilution { Concentration, is_within, volume_at }
-import ./history { Addition, History }
+import ./history { Addition, History, are_in_order }
 import ./layout { Format, Move, Place, Well, added_to, drawn_from, format_at }
 import ./limits { check_transfer, format_of, is_allowed }
 import ./liquids { Liquids }
@@ -316,12 +316,22 @@ export fn Stack.diluent_needed(
 
 // Returns every fill and move behind the mixture that's in a well now, oldest first.
 export fn Stack.history_of(self, well: Well) -> List<Addition> fails Problem {
+  claim fails == (format_at(@formats, well) is none)
+  claim if succeeds { @history.lists(well, result) }
+
   _ = format_of(@formats, well)
   @history.additions(well)
 }
 
 // Returns the other wells that this one's liquid has been in, by plate, row and column.
 export fn Stack.contributors(self, well: Well) -> List<Well> fails Problem {
+  claim fails == (format_at(@formats, well) is none)
+  claim if succeeds {
+    are_in_order(result) and every source: Well {
+      result.has(source) == (source != well and @history.has_passed_through(well, source))
+    }
+  }
+
   _ = format_of(@formats, well)
   @history.contributors(well)
 }
