@@ -2,7 +2,7 @@
 
 import ./layout { Well }
 import ./liquids { Liquids }
-import ./mixture { Mixture, Portion }
+import ./mixture { Ingredient, Mixture, Portion, listed }
 import ./tips { Tip }
 
 // Liquid that went into a well. `step` is the number that the fill or the transfer returned, and
@@ -14,7 +14,7 @@ pub data Addition { step: Int, from: Well?, to: Well, volume: Int, portions: Lis
 type Entry { addition: Addition, onto: Size?, out_of: Size? }
 
 // `latest` has an entry for each well that isn't dry.
-pub type History { entries: List<Entry>, latest: Map<Well, Size>, steps: Int }
+pub type History { entries: List<Entry>, latest: Map<Well, Size>, pub readonly steps: Int }
   // Links lead to real entries, and only backward.
   claim every at, entry in @entries { is_below(entry.onto, at) and is_below(entry.out_of, at) }
   claim every well: Well { is_below(@latest.get(well), @entries.size) }
@@ -41,6 +41,48 @@ pub spec fn History.is_behind(self, well: Well, at: Int) -> Bool {
   leads_to(@entries, @latest.get(well), at)
 }
 
+pub spec fn History.has_past(self, well: Well) -> Bool { @latest.has(well) }
+
+spec fn describes(addition: Addition, step: Int, from: Well?, to: Well, liquid: Mixture) -> Bool {
+  addition.step == step
+    and addition.from == from
+    and addition.to == to
+    and addition.volume == liquid.volume
+    and every ingredient: Ingredient {
+      listed(addition.portions, ingredient) == liquid.amount(ingredient)
+    }
+}
+
+// Whether this is `before` with one more step, a fill. Unless that had no volume, it's logged and
+// joins the history of the well that was filled, and of no other.
+pub spec fn History.is_after_fill(
+  self,
+  before: History,
+  filled: Well,
+  volume: Int,
+  portions: [Portion],
+) -> Bool {
+  logged = before.log().size
+  @steps == before.steps + 1
+    and before.log().is_prefix_of(@log())
+    and @log().size == logged + (if volume > 0 { 1 } else { 0 })
+    and (every addition in @log()[logged..] {
+      addition.step == @steps
+        and addition.from is none
+        and addition.to == filled
+        and addition.volume == volume
+        and every ingredient: Ingredient {
+          listed(addition.portions, ingredient) == listed(portions, ingredient)
+        }
+    })
+    and every well: Well {
+      every at: Size {
+        @is_behind(well, at)
+          == (before.is_behind(well, at) or (volume > 0 and well == filled and at == logged))
+      }
+    }
+}
+
 // Whether these are just the additions behind the well, each once, oldest first.
 pub spec fn History.lists(self, well: Well, additions: [Addition]) -> Bool {
   any positions: List<Size> {
@@ -65,6 +107,11 @@ pub fn History.new() -> History { History { entries: [], latest: Map(), steps: 0
 
 // Returns the fill's step number.
 pub fn History.record_fill(edit self, well: Well, liquid: Mixture) -> Int {
+  claim result == @steps and @is_after_fill(old self, well, liquid.volume, liquid.portions())
+  claim every other: Well {
+    @has_past(other) == ((old self).has_past(other) or (other == well and liquid.volume > 0))
+  }
+
   @steps += 1
   @append(none, well, liquid, none)
   @steps
@@ -89,13 +136,61 @@ pub fn History.record_transfer(edit self, tips: [Tip], left: Liquids) -> Int {
 
 fn History.append(edit self, from: Well?, to: Well, liquid: Mixture, out_of: Size?) {
   proved require is_below(out_of, @entries.size)
-  claim @entries.size >= old @entries.size
+  spec before = old self
+  claim @steps == before.steps
+  claim if liquid.volume == 0 {
+    identical(self, before)
+  } else {
+    @entries.size == before.entries.size + 1
+      and before.entries.is_prefix_of(@entries)
+      and describes(@entries[before.entries.size].addition, @steps, from, to, liquid)
+  }
+
+  claim every well: Well {
+    @has_past(well) == (before.has_past(well) or (well == to and liquid.volume > 0))
+  }
+
+  claim every well: Well {
+    every at: Size {
+      @is_behind(well, at)
+        == (before.is_behind(well, at)
+          or (well == to
+            and liquid.volume > 0
+            and (at == before.entries.size or leads_to(before.entries, out_of, at))))
+    }
+  }
 
   if liquid.volume == 0 { return }
 
   addition = Addition { step: @steps, from, to, volume: liquid.volume, portions: liquid.portions() }
   onto = @latest.put(to, @entries.size)
   @entries.push(Entry { addition, onto, out_of })
+  prove every link: Size? {
+    every at: Size {
+      if is_below(link, before.entries.size) {
+        leads_to(@entries, link, at) == leads_to(before.entries, link, at)
+      }
+    }
+  } by {
+    later_entries_change_nothing(before.entries, @entries, link, at)
+  }
+}
+
+proof fn later_entries_change_nothing(entries: [Entry], longer: [Entry], link: Size?, at: Int) {
+  require entries.is_prefix_of(longer) and is_below(link, entries.size)
+  decreases (link else -1) + 1
+  claim leads_to(longer, link, at) == leads_to(entries, link, at)
+
+  if link is some(top) {
+    entry = entries[top]
+    if is_below(entry.onto, top) {
+      later_entries_change_nothing(entries, longer, entry.onto, at)
+    }
+
+    if is_below(entry.out_of, top) {
+      later_entries_change_nothing(entries, longer, entry.out_of, at)
+    }
+  }
 }
 
 // Returns the positions of the entries behind a well's mixture, each once, in no particular order.

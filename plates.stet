@@ -80,6 +80,10 @@ export fn Stack.fill(edit self, well: Well, volume: Int, portions: [Portion]) ->
       before.total_amount(ingredient) + listed(portions, ingredient) <= Int.max_value()
     }
 
+  claim if succeeds {
+    result == @history.steps and @history.is_after_fill(old @history, well, volume, portions)
+  }
+
   // These are the only refusals.
   claim if format is none {
     fails :no_such_well(missing) and missing == well
