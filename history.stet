@@ -83,6 +83,56 @@ pub spec fn History.is_after_fill(
     }
 }
 
+// The waste has no history, and a tip with no liquid leaves nothing in one.
+spec fn deliveries(tips: [Tip]) -> [Tip] {
+  tips.filter(tip => tip.move.to != :waste and tip.liquid.volume > 0)
+}
+
+// Whether this is `before` with one more step, which logs what each tip put into a well, in order.
+pub spec fn History.has_logged(self, before: History, tips: [Tip]) -> Bool {
+  @steps == before.steps + 1 and @extends(before, deliveries(tips))
+}
+
+spec fn History.extends(self, before: History, tips: [Tip]) -> Bool {
+  before.entries.is_prefix_of(@entries)
+    and @entries.size == before.entries.size + tips.size
+    and every nth, tip in tips {
+      tip.move.to is :well(to)
+        and describes(
+          @entries[before.entries.size + nth].addition,
+          @steps,
+          tip.move.from,
+          to,
+          tip.liquid,
+        )
+    }
+}
+
+// Whether a well's history is just what this step put into it, the histories that its sources had
+// before the step, and its own, if any of its liquid stayed in it.
+pub spec fn History.has_inherited(
+  self,
+  before: History,
+  tips: [Tip],
+  well: Well,
+  has_kept_liquid: Bool,
+) -> Bool {
+  every at: Size {
+    @is_behind(well, at)
+      == if at >= before.log().size {
+        @log().get(at) is some(addition) and addition.to == well
+      } else {
+        (has_kept_liquid and before.is_behind(well, at)) or any tip in tips {
+          pours_into(tip, well) and before.is_behind(tip.move.from, at)
+        }
+      }
+  }
+}
+
+pub spec fn pours_into(tip: Tip, well: Well) -> Bool {
+  tip.move.to == :well(well) and tip.liquid.volume > 0
+}
+
 // Whether these are just the additions behind the well, each once, oldest first.
 pub spec fn History.lists(self, well: Well, additions: [Addition]) -> Bool {
   any positions: List<Size> {
@@ -119,15 +169,55 @@ pub fn History.record_fill(edit self, well: Well, liquid: Mixture) -> Int {
 
 // Returns the transfer's step number. `left` is what's in the wells while the tips are full.
 pub fn History.record_transfer(edit self, tips: [Tip], left: Liquids) -> Int {
+  proved require every well: Well {
+    if @has_past(well) and left.volume(:well(well)) == 0 {
+      any tip in tips { tip.move.from == well }
+    }
+  }
+
+  spec before = old self
+  claim result == @steps and @has_logged(before, tips)
+  claim every well: Well {
+    @has_inherited(before, tips, well, left.volume(:well(well)) > 0)
+  }
+
+  claim every well: Well {
+    @has_past(well)
+      == ((before.has_past(well) and left.volume(:well(well)) > 0)
+        or any tip in tips { pours_into(tip, well) })
+  }
+
   @steps += 1
   sources: List<Size?> = tips.map(tip => @latest.get(tip.move.from))
 
   // Nothing of a well's past is left once it has been drawn dry.
-  for tip in tips {
+  for at, tip in tips {
+    invariant every well: Well {
+      is_dry = left.volume(:well(well)) == 0 and any done in tips[..at] { done.move.from == well }
+      @latest.get(well) == if is_dry { none } else { before.latest.get(well) }
+    }
+
     if left.volume(:well(tip.move.from)) == 0 { @latest.swap_remove(tip.move.from) }
   }
 
   for at, tip in tips {
+    invariant @steps == before.steps + 1 and @extends(before, deliveries(tips[..at]))
+    invariant every well: Well {
+      @has_inherited(before, tips[..at], well, left.volume(:well(well)) > 0)
+    }
+
+    invariant every well: Well {
+      @has_past(well)
+        == ((before.has_past(well) and left.volume(:well(well)) > 0)
+          or any done in tips[..at] { pours_into(done, well) })
+    }
+
+    prove every found: Size {
+      leads_to(@entries, sources[at], found) == before.is_behind(tip.move.from, found)
+    } by {
+      later_entries_change_nothing(before.entries, @entries, sources[at], found)
+    }
+
     if tip.move.to is :well(to) { @append(tip.move.from, to, tip.liquid, sources[at]) }
   }
 

@@ -16,7 +16,9 @@ import ./patterns {
   rows_line_up,
 }
 import ./problem { Problem, Shortfall }
-import ./tips { Tip, amount_from, amount_to, are_fair, are_loaded_for, dispense_all, draw_all }
+import ./tips {
+  Tip, amount_from, amount_to, are_fair, are_loaded_for, dispense_all, draw_all, volume_from,
+}
 
 // A panic would end the caller's process.
 must only panic explicitly
@@ -32,6 +34,10 @@ pub type Stack { formats: List<Format>, liquids: Liquids, supplied: Mixture, his
   // No well is ever over its capacity, and there's no liquid outside the wells and the waste.
   claim every well: Well {
     @liquids.volume(:well(well)) <= (format_at(@formats, well)?.capacity else 0)
+  }
+  // A well has a history just when it has liquid.
+  claim every well: Well {
+    @history.has_past(well) == (@liquids.volume(:well(well)) > 0)
   }
   // Only a fill changes the totals, a plate keeps its format, and a refused call changes nothing.
   claim every method except [fill] { identical(@supplied, old @supplied) }
@@ -135,16 +141,31 @@ spec fn Stack.is_after(self, before: Stack, moves: [Move]) -> Bool {
       == before.liquids.volume(place) - drawn_from(moves, place) + added_to(moves, place)
   }
 
-  // Each tip carries a fair share from its source to its destination, and nothing else moves.
   has_volumes and any loaded: List<Tip> {
-    are_loaded_for(loaded, moves) and are_fair(loaded, before.liquids) and every place: Place {
-      every ingredient: Ingredient {
-        @liquids.amount(place, ingredient)
-          == before.liquids.amount(place, ingredient)
-            - amount_from(loaded, place, ingredient)
-            + amount_to(loaded, place, ingredient)
-      }
+    are_loaded_for(loaded, moves)
+      and are_fair(loaded, before.liquids)
+      and @has_amounts_after(before, loaded)
+      and @has_histories_after(before, loaded)
+  }
+}
+
+// Each tip carries its load from its source to its destination, and nothing else moves.
+spec fn Stack.has_amounts_after(self, before: Stack, loaded: [Tip]) -> Bool {
+  every place: Place {
+    every ingredient: Ingredient {
+      @liquids.amount(place, ingredient)
+        == before.liquids.amount(place, ingredient)
+          - amount_from(loaded, place, ingredient)
+          + amount_to(loaded, place, ingredient)
     }
+  }
+}
+
+// Those same loads are logged, and history goes wherever liquid goes.
+spec fn Stack.has_histories_after(self, before: Stack, loaded: [Tip]) -> Bool {
+  @history.has_logged(before.history, loaded) and every well: Well {
+    has_kept_liquid = before.liquids.volume(:well(well)) > volume_from(loaded, :well(well))
+    @history.has_inherited(before.history, loaded, well, has_kept_liquid)
   }
 }
 
@@ -152,7 +173,7 @@ spec fn Stack.is_after(self, before: Stack, moves: [Move]) -> Bool {
 export fn Stack.transfer_all(edit self, moves: [Move]) -> ignorable Int fails Problem {
   spec before = old @liquids
   claim succeeds == is_allowed(old @formats, before, moves)
-  claim if succeeds { @is_after(old self, moves) }
+  claim if succeeds { @is_after(old self, moves) and result == @history.steps }
   claim if fails { identical(self, old self) }
   claim @liquids.total_volume() == before.total_volume()
   claim every ingredient: Ingredient {
@@ -190,7 +211,7 @@ export fn Stack.transfer(edit self, from: Well, to: Place, volume: Int) -> ignor
     fails Problem {
   spec moves = [Move { from, to, volume }]
   claim succeeds == is_allowed(old @formats, old @liquids, moves)
-  claim if succeeds { @is_after(old self, moves) }
+  claim if succeeds { @is_after(old self, moves) and result == @history.steps }
 
   @transfer_all([Move { from, to, volume }])
 }
@@ -214,6 +235,8 @@ export fn Stack.transfer_column(
     fails
   }
 
+  claim if succeeds { result == @history.steps }
+
   @transfer_all(column_moves(@formats, from, to, rows, volume))
 }
 
@@ -236,6 +259,8 @@ export fn Stack.copy_plate(
   } else {
     fails
   }
+
+  claim if succeeds { result == @history.steps }
 
   @transfer_all(plate_moves(@formats, from, to, rows, columns, volume))
 }
