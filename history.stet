@@ -148,6 +148,15 @@ pub spec fn History.has_passed_through(self, well: Well, source: Well) -> Bool {
   any at, addition in @log() { @is_behind(well, at) and addition.from == source }
 }
 
+// Whether the well's history has a fill that brought some of the ingredient.
+pub spec fn History.explains(self, well: Well, ingredient: Ingredient) -> Bool {
+  any at, addition in @log() { @is_behind(well, at) and brings(addition, ingredient) }
+}
+
+pub spec fn brings(addition: Addition, ingredient: Ingredient) -> Bool {
+  addition.from is none and listed(addition.portions, ingredient) > 0
+}
+
 // Whether the wells go by plate, row and column, with none twice.
 pub spec fn are_in_order(wells: [Well]) -> Bool {
   wells.strictly_sorted((a, b) => (a.plate, a.row, a.column) < (b.plate, b.row, b.column))
@@ -351,6 +360,29 @@ proof fn nothing_is_missed(history: History, link: Size?, seen: Set<Size>) {
     nothing_is_missed(history, history.entries[top].onto, seen)
     nothing_is_missed(history, history.entries[top].out_of, seen)
   }
+}
+
+pub proof fn explanations_are_inherited(
+  before: History,
+  after: History,
+  tips: [Tip],
+  well: Well,
+  has_kept_liquid: Bool,
+  ingredient: Ingredient,
+) {
+  require after.has_logged(before, tips)
+    and after.has_inherited(before, tips, well, has_kept_liquid)
+  claim if has_kept_liquid and before.explains(well, ingredient) {
+    after.explains(well, ingredient)
+  }
+
+  claim every tip in tips {
+    if pours_into(tip, well) and before.explains(tip.move.from, ingredient) {
+      after.explains(well, ingredient)
+    }
+  }
+
+  prove every at, addition in before.log() { after.log()[at] == addition }
 }
 
 pub fn History.additions(self, well: Well) -> List<Addition> {

@@ -5,8 +5,10 @@
 // a Problem only refuses the call. Each fill or transfer that goes through returns its step number,
 // which counts from 1 and is how a history refers to it.
 
+part proofs/plates
+
 import ./dilution { Concentration, is_within, volume_at }
-import ./history { Addition, History, are_in_order }
+import ./history { Addition, History, are_in_order, brings, explanations_are_inherited, pours_into }
 import ./layout { Format, Move, Place, Well, added_to, drawn_from, format_at }
 import ./limits { check_transfer, format_of, is_allowed }
 import ./liquids { Liquids }
@@ -35,9 +37,14 @@ pub type Stack { formats: List<Format>, liquids: Liquids, supplied: Mixture, his
   claim every well: Well {
     @liquids.volume(:well(well)) <= (format_at(@formats, well)?.capacity else 0)
   }
-  // A well has a history just when it has liquid.
+  // A well has a history just when it has liquid, and that accounts for each of its ingredients.
   claim every well: Well {
     @history.has_past(well) == (@liquids.volume(:well(well)) > 0)
+  }
+  claim every well: Well {
+    every ingredient: Ingredient {
+      if @liquids.amount(:well(well), ingredient) > 0 { @history.explains(well, ingredient) }
+    }
   }
   // Only a fill changes the totals, a plate keeps its format, and a refused call changes nothing.
   claim every method except [fill] { identical(@supplied, old @supplied) }
@@ -51,6 +58,9 @@ pub type Stack { formats: List<Format>, liquids: Liquids, supplied: Mixture, his
 pub data Contents { volume: Int, reachable: Int, portions: List<Portion> }
 
 export fn Stack.new() -> Stack {
+  claim result.formats.is_empty() and result.liquids.total_volume() == 0
+  claim result.history.steps == 0 and result.history.log().is_empty()
+
   Stack { formats: [], liquids: Liquids.new(), supplied: Mixture.empty(), history: History.new() }
 }
 
@@ -67,7 +77,7 @@ export fn Stack.add_plate(edit self, format: Format) -> Int fails Problem {
   }
 
   claim if fails { identical(self, old self) }
-  claim identical(@liquids, old @liquids)
+  claim identical(@liquids, old @liquids) and identical(@history, old @history)
 
   if not format.is_valid() { fail :bad_format }
   @formats.push(format)
@@ -201,8 +211,10 @@ export fn Stack.transfer_all(edit self, moves: [Move]) -> ignorable Int fails Pr
 
   check_transfer(@formats, @liquids, moves)
   tips = draw_all(edit @liquids, moves)
+  spec left = @liquids
   step = @history.record_transfer(tips, @liquids)
   dispense_all(edit @liquids, tips)
+  proof ingredients_stay_explained(old self, @history, tips, left, @liquids)
   step
 }
 
@@ -347,6 +359,18 @@ export fn Stack.diluent_needed(
 export fn Stack.history_of(self, well: Well) -> List<Addition> fails Problem {
   claim fails == (format_at(@formats, well) is none)
   claim if succeeds { @history.lists(well, result) }
+
+  // A dry well is never blamed for what it once held, and no liquid comes from nowhere.
+  claim if succeeds { result.is_empty() == (@liquids.volume(:well(well)) == 0) }
+
+  // Whoever finds an ingredient in a well can find a fill that brought it.
+  claim if succeeds {
+    every ingredient: Ingredient {
+      if @liquids.amount(:well(well), ingredient) > 0 {
+        any addition in result { brings(addition, ingredient) }
+      }
+    }
+  }
 
   _ = format_of(@formats, well)
   @history.additions(well)

@@ -1,0 +1,54 @@
+// Lemmas for plates.stet.
+
+part of plates
+
+// After a transfer, an ingredient in a well either stayed there or came in a tip, and either way
+// the fill that explained it before is in the well's history. `left` is what the draws left.
+proof fn ingredients_stay_explained(
+  before: Stack,
+  history: History,
+  tips: [Tip],
+  left: Liquids,
+  after: Liquids,
+) {
+  require history.has_logged(before.history, tips)
+  require every well: Well {
+    history.has_inherited(before.history, tips, well, left.volume(:well(well)) > 0)
+  }
+
+  require every tip in tips {
+    every ingredient: Ingredient {
+      tip.liquid.amount(ingredient) <= before.liquids.amount(:well(tip.move.from), ingredient)
+    }
+  }
+
+  require every place: Place {
+    every ingredient: Ingredient {
+      left.amount(place, ingredient) <= before.liquids.amount(place, ingredient)
+        and after.amount(place, ingredient)
+          == left.amount(place, ingredient) + amount_to(tips, place, ingredient)
+    }
+  }
+
+  claim every well: Well {
+    every ingredient: Ingredient {
+      if after.amount(:well(well), ingredient) > 0 { history.explains(well, ingredient) }
+    }
+  } by {
+    explanations_are_inherited(
+      before.history,
+      history,
+      tips,
+      well,
+      left.volume(:well(well)) > 0,
+      ingredient,
+    )
+    some_tip_brought_it(tips, well, ingredient)
+  }
+}
+
+proof fn some_tip_brought_it(tips: [Tip], well: Well, ingredient: Ingredient) {
+  claim if amount_to(tips, :well(well), ingredient) > 0 {
+    any tip in tips { pours_into(tip, well) and tip.liquid.amount(ingredient) > 0 }
+  }
+}
