@@ -2,7 +2,7 @@
 
 import ./layout { Well }
 import ./liquids { Liquids }
-import ./mixture { Ingredient, Mixture, Portion, listed }
+import ./mixture { Ingredient, Mixture, Portion, are_tidy, listed }
 import ./tips { Tip }
 
 // Liquid that went into a well. `step` is the number that the fill or the transfer returned, and
@@ -48,6 +48,7 @@ spec fn describes(addition: Addition, step: Int, from: Well?, to: Well, liquid: 
     and addition.from == from
     and addition.to == to
     and addition.volume == liquid.volume
+    and are_tidy(addition.portions)
     and every ingredient: Ingredient {
       listed(addition.portions, ingredient) == liquid.amount(ingredient)
     }
@@ -71,6 +72,7 @@ pub spec fn History.is_after_fill(
         and addition.from is none
         and addition.to == filled
         and addition.volume == volume
+        and are_tidy(addition.portions)
         and every ingredient: Ingredient {
           listed(addition.portions, ingredient) == listed(portions, ingredient)
         }

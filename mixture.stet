@@ -10,6 +10,12 @@ pub spec fn listed(portions: [Portion], ingredient: Ingredient) -> Int {
   portions.sum(portion => if portion.ingredient == ingredient { portion.amount } else { 0 })
 }
 
+// Whether the portions go in the order of their numbers, with none twice and none absent.
+pub spec fn are_tidy(portions: [Portion]) -> Bool {
+  portions.strictly_sorted((a, b) => a.ingredient < b.ingredient)
+    and every portion in portions { portion.amount > 0 }
+}
+
 // Whether a liquid has no negative number, no ingredient twice, and none without some volume.
 pub spec fn is_possible_liquid(volume: Int, portions: [Portion]) -> Bool {
   volume >= 0 and every at, portion in portions {
@@ -69,6 +75,7 @@ pub fn Mixture.amount(self, ingredient: Ingredient) -> Int {
 // Lists the ingredients that are present, in the order of their numbers.
 pub fn Mixture.portions(self) -> List<Portion> {
   claim every ingredient: Ingredient { listed(result, ingredient) == @amount(ingredient) }
+  claim are_tidy(result)
 
   @amounts
     .map((ingredient, amount) => Portion { ingredient, amount })

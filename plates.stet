@@ -12,7 +12,7 @@ import ./history { Addition, History, are_in_order, brings, explanations_are_inh
 import ./layout { Format, Move, Place, Well, added_to, drawn_from, format_at }
 import ./limits { check_transfer, format_of, is_allowed }
 import ./liquids { Liquids }
-import ./mixture { Ingredient, Mixture, Portion, is_possible_liquid, listed }
+import ./mixture { Ingredient, Mixture, Portion, are_tidy, is_possible_liquid, listed }
 import ./patterns {
   Column, Lanes, are_column_moves, are_plate_moves, column_moves, plate_moves, plates_line_up,
   rows_line_up,
@@ -20,6 +20,7 @@ import ./patterns {
 import ./problem { Problem, Shortfall }
 import ./tips {
   Tip, amount_from, amount_to, are_fair, are_loaded_for, dispense_all, draw_all, volume_from,
+  volume_to,
 }
 
 // A panic would end the caller's process.
@@ -146,16 +147,44 @@ export fn Stack.fill(edit self, well: Well, volume: Int, portions: [Portion]) ->
 
 // Whether this is what `before` becomes in one transfer of just these moves.
 spec fn Stack.is_after(self, before: Stack, moves: [Move]) -> Bool {
-  has_volumes = every place: Place {
+  @has_volumes_after(before, moves)
+    and @has_kept_dead_volumes(before)
+    and @has_invented_nothing(before, moves)
+    and any loaded: List<Tip> {
+      are_loaded_for(loaded, moves)
+        and are_fair(loaded, before.liquids)
+        and @has_amounts_after(before, loaded)
+        and @has_histories_after(before, loaded)
+    }
+}
+
+spec fn Stack.has_volumes_after(self, before: Stack, moves: [Move]) -> Bool {
+  every place: Place {
     @liquids.volume(place)
       == before.liquids.volume(place) - drawn_from(moves, place) + added_to(moves, place)
   }
+}
 
-  has_volumes and any loaded: List<Tip> {
-    are_loaded_for(loaded, moves)
-      and are_fair(loaded, before.liquids)
-      and @has_amounts_after(before, loaded)
-      and @has_histories_after(before, loaded)
+// A well that goes down still has all of its dead volume.
+spec fn Stack.has_kept_dead_volumes(self, before: Stack) -> Bool {
+  every well: Well {
+    if @liquids.volume(:well(well)) < before.liquids.volume(:well(well)) {
+      format_at(@formats, well) is some(format)
+        and @liquids.volume(:well(well)) >= format.dead_volume
+    }
+  }
+}
+
+// A place gains an ingredient only from a source that had it.
+spec fn Stack.has_invented_nothing(self, before: Stack, moves: [Move]) -> Bool {
+  every place: Place {
+    every ingredient: Ingredient {
+      if @liquids.amount(place, ingredient) > before.liquids.amount(place, ingredient) {
+        any move in moves {
+          move.to == place and before.liquids.amount(:well(move.from), ingredient) > 0
+        }
+      }
+    }
   }
 }
 
@@ -190,31 +219,17 @@ export fn Stack.transfer_all(edit self, moves: [Move]) -> ignorable Int fails Pr
     @liquids.total_amount(ingredient) == before.total_amount(ingredient)
   }
 
-  // A well that goes down still has all of its dead volume.
-  claim every well: Well {
-    if @liquids.volume(:well(well)) < before.volume(:well(well)) {
-      format_at(@formats, well) is some(format)
-        and @liquids.volume(:well(well)) >= format.dead_volume
-    }
-  }
-
-  // A place gains an ingredient only from a source that had it.
-  claim every place: Place {
-    every ingredient: Ingredient {
-      if @liquids.amount(place, ingredient) > before.amount(place, ingredient) {
-        any move in moves {
-          move.to == place and before.amount(:well(move.from), ingredient) > 0
-        }
-      }
-    }
-  }
-
   check_transfer(@formats, @liquids, moves)
   tips = draw_all(edit @liquids, moves)
   spec left = @liquids
   step = @history.record_transfer(tips, @liquids)
   dispense_all(edit @liquids, tips)
+  proof just_wet_wells_have_a_past(old self, @history, tips, left, @liquids)
   proof ingredients_stay_explained(old self, @history, tips, left, @liquids)
+  prove @has_invented_nothing(old self, moves)
+  prove @has_amounts_after(old self, tips)
+  prove every place: Place { volume_from(tips, place) == drawn_from(moves, place) }
+  prove @has_histories_after(old self, tips)
   step
 }
 
@@ -280,7 +295,10 @@ export fn Stack.copy_plate(
 // Returns what's in a well or the waste.
 export fn Stack.contents(self, place: Place) -> Contents fails Problem {
   claim fails == (place is :well(well) and format_at(@formats, well) is none)
-  claim if succeeds { result.volume == @liquids.volume(place) }
+  claim if succeeds {
+    result.volume == @liquids.volume(place) and are_tidy(result.portions)
+  }
+
   claim if succeeds {
     every ingredient: Ingredient {
       listed(result.portions, ingredient) == @liquids.amount(place, ingredient)
@@ -290,6 +308,8 @@ export fn Stack.contents(self, place: Place) -> Contents fails Problem {
   claim if succeeds and place is :well(well) and format_at(@formats, well) is some(format) {
     result.reachable == max(result.volume - format.dead_volume, 0)
   }
+
+  claim if succeeds and place == :waste { result.reachable == 0 }
 
   volume = @liquids.volume(place)
   reachable = match place {

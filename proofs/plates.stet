@@ -2,8 +2,30 @@
 
 part of plates
 
+// `left` is what a transfer's draws left, and `after` is what its tips made of that.
+proof fn just_wet_wells_have_a_past(
+  before: Stack,
+  history: History,
+  tips: [Tip],
+  left: Liquids,
+  after: Liquids,
+) {
+  require every well: Well {
+    history.has_past(well)
+      == ((before.history.has_past(well) and left.volume(:well(well)) > 0)
+        or any tip in tips { pours_into(tip, well) })
+  }
+
+  require every place: Place {
+    left.volume(place) <= before.liquids.volume(place)
+      and after.volume(place) == left.volume(place) + volume_to(tips, place)
+  }
+
+  claim every well: Well { history.has_past(well) == (after.volume(:well(well)) > 0) }
+}
+
 // After a transfer, an ingredient in a well either stayed there or came in a tip, and either way
-// the fill that explained it before is in the well's history. `left` is what the draws left.
+// the fill that explained it before is in the well's history.
 proof fn ingredients_stay_explained(
   before: Stack,
   history: History,
