@@ -7,6 +7,7 @@ import ../layout { Format, Move, Place, Well }
 import ../mixture { Portion }
 import ../patterns { Column, Lanes }
 import ../plates { Contents, Stack }
+import ../problem { Problem, Shortfall }
 
 // The plates are tiny, so that steps often meet. The last two don't line up with each other.
 const formats = [
@@ -39,6 +40,15 @@ fn all_wells() -> List<Well> {
   wells
 }
 
+const missing_wells = [
+  Well { plate: 1, row: 2, column: 0 },
+  Well { plate: 2, row: 0, column: -1 },
+  Well { plate: 3, row: 0, column: 3 },
+  Well { plate: 4, row: 0, column: 0 },
+]
+
+const named_wells: List<Well> = all_wells() + missing_wells
+
 fn Liquid.portions(self) -> List<Portion> {
   List
     .filled_by(ingredient_count, ingredient => Portion { ingredient, amount: @amounts[ingredient] })
@@ -57,42 +67,58 @@ fn nearest(amount: Int, part: Int, whole: Int) -> Int {
     else panic("0 is tried")
 }
 
-// Returns false if the well overflows.
-fn Model.pour(edit self, from: Well?, to: Well, liquid: Liquid) -> Bool {
-  if liquid.volume == 0 { return true }
+fn Model.check_exists(self, well: Well) fails Problem {
+  if not @wells.has(well) { fail :no_such_well(well) }
+}
+
+fn Model.pour(edit self, from: Well?, to: Well, liquid: Liquid) fails Problem {
+  @check_exists(to)
+  available = formats[to.plate].capacity - @wells[to].volume
+  if liquid.volume > available {
+    fail :overflow(Shortfall { well: to, wanted: liquid.volume, available })
+  }
+
+  if liquid.volume == 0 { return }
   @wells[to].mix_in(liquid)
   @wells[to].behind.add(@log.size)
   @log.push(Addition { step: @steps, from, to, volume: liquid.volume, portions: liquid.portions() })
-  @wells[to].volume <= formats[to.plate].capacity
 }
 
-// This and `transferred` return none for a step that has to be refused.
-fn Model.filled(self, well: Well, liquid: Liquid) -> Model? {
-  if liquid.volume == 0 and liquid.amounts != [0, 0] { return none }
-  var next = Model { ..self, steps: @steps + 1 }
-  if next.pour(none, well, liquid) { next } else { none }
-}
-
-fn Model.transferred(self, moves: [Move]) -> Model? {
-  var next = Model { ..self, steps: @steps + 1 }, tips = List<(Move, Liquid)>()
-  for move in moves {
-    if move.volume == 0 { continue }
-    edit source = next.wells[move.from]
-    if source.volume - move.volume < formats[move.from.plate].dead_volume { return none }
-    var tip = Liquid { volume: move.volume, behind: source.behind }
-    for ingredient in 0..ingredient_count {
-      tip.amounts[ingredient] = nearest(source.amounts[ingredient], move.volume, source.volume)
-      source.amounts[ingredient] -= tip.amounts[ingredient]
-    }
-
-    source.volume -= move.volume
-    if source.volume == 0 { source.behind.clear() }
-    tips.push((move, tip))
+fn Model.draw(edit self, from: Well, volume: Int) -> Liquid fails Problem {
+  if volume < 0 { fail :negative_volume }
+  @check_exists(from)
+  if volume == 0 { return Liquid {} }
+  edit source = @wells[from]
+  available = max(source.volume - formats[from.plate].dead_volume, 0)
+  if volume > available {
+    fail :overdraw(Shortfall { well: from, wanted: volume, available })
   }
 
+  var tip = Liquid { volume, behind: source.behind }
+  for ingredient in 0..ingredient_count {
+    tip.amounts[ingredient] = nearest(source.amounts[ingredient], volume, source.volume)
+    source.amounts[ingredient] -= tip.amounts[ingredient]
+  }
+
+  source.volume -= volume
+  if source.volume == 0 { source.behind.clear() }
+  tip
+}
+
+fn Model.filled(self, well: Well, liquid: Liquid) -> Model fails Problem {
+  @check_exists(well)
+  if liquid.volume < 0 or (liquid.volume == 0 and liquid.amounts != [0, 0]) { fail :bad_liquid }
+  var next = Model { ..self, steps: @steps + 1 }
+  next.pour(none, well, liquid)
+  next
+}
+
+fn Model.transferred(self, moves: [Move]) -> Model fails Problem {
+  var next = Model { ..self, steps: @steps + 1 }, tips = List<(Move, Liquid)>()
+  for move in moves { tips.push((move, next.draw(move.from, move.volume))) }
   for (move, tip) in tips {
     match move.to {
-      :well(to) => if not next.pour(move.from, to, tip) { return none }
+      :well(to) => next.pour(move.from, to, tip)
       :waste => next.waste.mix_in(tip)
     }
   }
@@ -108,101 +134,101 @@ fn are_paired(a: Int, a_count: Int, b: Int, b_count: Int, lanes: Lanes) -> Bool 
   0 <= along < 12 / a_count and (lanes == :all or lanes == :only(along / (12 / b_count)))
 }
 
-fn lines_up(a_count: Int, b_count: Int) -> Bool { a_count % b_count == 0 or b_count % a_count == 0 }
-
-// Returns none if the plates' rows don't line up, or no wells are paired.
-fn paired_moves(
-  from_plate: Int,
-  to_plate: Int,
-  rows: Lanes,
-  volume: Int,
-  has_columns: fn(Int, Int) -> Bool,
-) -> List<Move>? {
-  from_rows = formats[from_plate].rows
-  to_rows = formats[to_plate].rows
-  var pairs = List<(Well, Well)>()
-  for from in all_wells().filter(well => well.plate == from_plate) {
-    for to in all_wells().filter(well => well.plate == to_plate) {
-      if are_paired(from.row, from_rows, to.row, to_rows, rows)
-          and has_columns(from.column, to.column) {
-        pairs.push((from, to))
-      }
+// Returns each lane of the source with a lane of the destination that it goes to.
+fn lane_pairs(from_count: Int, to_count: Int, lanes: Lanes) -> List<(Int, Int)> fails Problem {
+  if from_count % to_count != 0 and to_count % from_count != 0 { fail :mismatched_plates }
+  var pairs = List<(Int, Int)>()
+  for from in 0..from_count {
+    for to in 0..to_count {
+      if are_paired(from, from_count, to, to_count, lanes) { pairs.push((from, to)) }
     }
   }
 
-  if pairs.is_empty() or not lines_up(from_rows, to_rows) { return none }
-  pairs.sort_by(((from, to)) => (from.column, to.column, from.row, to.row))
-  pairs.map(((from, to)) => Move { from, to: :well(to), volume })
+  if pairs.is_empty() { fail :bad_offset }
+  pairs
 }
 
-type WellNumber = Int where 0 <= it < 16
-type PlateNumber = Int where 0 <= it < 4
-type Volume = Int where 0 <= it <= 8
+fn format_of(plate: Int) -> Format fails Problem {
+  formats.get(plate) else fail :no_such_plate(plate)
+}
+
+fn paired_moves(
+  from_plate: Int,
+  to_plate: Int,
+  rows: [(Int, Int)],
+  columns: [(Int, Int)],
+  volume: Int,
+) -> List<Move> {
+  var moves = List<Move>()
+  for (from_column, to_column) in columns {
+    for (from_row, to_row) in rows {
+      from = Well { plate: from_plate, row: from_row, column: from_column }
+      to = Well { plate: to_plate, row: to_row, column: to_column }
+      moves.push(Move { from, to: :well(to), volume })
+    }
+  }
+
+  moves
+}
+
+// Each of these ranges includes something that has to be refused.
+type WellNumber = Int where 0 <= it < 20
+type PlateNumber = Int where 0 <= it <= 4
+type Volume = Int where -1 <= it <= 8
+type Offset = Int where -1 <= it <= 2
+
 type Amount = Int where 0 <= it <= 40
-type Offset = Int where 0 <= it <= 2
 data Hop { from: WellNumber, to: WellNumber?, volume: Volume }
 
 type Step =
   | fill(WellNumber, Volume, Amount, Amount)
   | transfer(Hop)
-  | transfer_all(Hop, Hop, Hop)
+  | transfer_all(List<Hop>)
   | column(WellNumber, WellNumber, Offset?, Volume)
   | copy_plate(PlateNumber, PlateNumber, Offset?, Offset?, Volume)
 
 fn Hop.move(self) -> Move {
-  to: Place = if @to is some(number) { :well(all_wells()[number]) } else { :waste }
-  Move { from: all_wells()[@from], to, volume: @volume }
+  to: Place = if @to is some(number) { :well(named_wells[number]) } else { :waste }
+  Move { from: named_wells[@from], to, volume: @volume }
 }
 
 fn lanes_of(offset: Offset?) -> Lanes {
   if offset is some(n) { :only(n) } else { :all }
 }
 
-fn Model.after(self, step: Step) -> Model? {
+fn Model.after(self, step: Step) -> Model fails Problem {
   match step {
-    :fill(well, volume, a, b) => @filled(all_wells()[well], Liquid { volume, amounts: [a, b] })
+    :fill(well, volume, a, b) => @filled(named_wells[well], Liquid { volume, amounts: [a, b] })
     :transfer(hop) => @transferred([hop.move()])
-    :transfer_all(a, b, c) => @transferred([a.move(), b.move(), c.move()])
+    :transfer_all(hops) => @transferred(hops.map(hop => hop.move()))
     :column(from_number, to_number, rows, volume) => {
-      (from, to) = (all_wells()[from_number], all_wells()[to_number])
+      (from, to) = (named_wells[from_number], named_wells[to_number])
+      row_pairs = lane_pairs(format_of(from.plate).rows, format_of(to.plate).rows, lanes_of(rows))
       @transferred(
-        try paired_moves(
-          from.plate,
-          to.plate,
-          lanes_of(rows),
-          volume,
-          (a, b) => a == from.column and b == to.column,
-        )
+        paired_moves(from.plate, to.plate, row_pairs, [(from.column, to.column)], volume)
       )
     }
     :copy_plate(from, to, rows, columns, volume) => {
-      (from_count, to_count) = (formats[from].columns, formats[to].columns)
-      if not lines_up(from_count, to_count) { return none }
-      @transferred(
-        try paired_moves(
-          from,
-          to,
-          lanes_of(rows),
-          volume,
-          (a, b) => are_paired(a, from_count, b, to_count, lanes_of(columns)),
-        )
-      )
+      (source, target) = (format_of(from), format_of(to))
+      row_pairs = lane_pairs(source.rows, target.rows, lanes_of(rows))
+      column_pairs = lane_pairs(source.columns, target.columns, lanes_of(columns))
+      @transferred(paired_moves(from, to, row_pairs, column_pairs, volume))
     }
   }
 }
 
 fn column_of(number: WellNumber) -> Column {
-  Column { plate: all_wells()[number].plate, column: all_wells()[number].column }
+  Column { plate: named_wells[number].plate, column: named_wells[number].column }
 }
 
 fn run(edit stack: Stack, step: Step) -> Int {
   match step {
-    :fill(well, volume, a, b) => stack.fill(all_wells()[well], volume, [
+    :fill(well, volume, a, b) => stack.fill(named_wells[well], volume, [
       Portion { ingredient: 1, amount: b },
       Portion { ingredient: 0, amount: a },
     ])
     :transfer(hop) => stack.transfer(hop.move().from, hop.move().to, hop.volume)
-    :transfer_all(a, b, c) => stack.transfer_all([a.move(), b.move(), c.move()])
+    :transfer_all(hops) => stack.transfer_all(hops.map(hop => hop.move()))
     :column(from, to, rows, volume) =>
       stack.transfer_column(column_of(from), column_of(to), lanes_of(rows), volume)
     :copy_plate(from, to, rows, columns, volume) =>
@@ -237,21 +263,37 @@ fn expect_same(stack: Stack, model: Model) {
     quoted: Int? = stack.diluent_needed(well, 0, target) catch _ { none }
     expect quoted == diluent_by_drops(liquid, format.capacity, target)
   }
+
+  for well in missing_wells {
+    expect stack.contents(:well(well)) fails :no_such_well(well)
+    expect stack.history_of(well) fails :no_such_well(well)
+    expect stack.contributors(well) fails :no_such_well(well)
+  }
+}
+
+type Outcome = done(Int) | refused(Problem)
+
+// Compares the answer to each step, and all that can be read after it.
+fn expect_agreement(steps: [Step]) {
+  var stack = Stack.new(), model = Model { wells: Map.of(all_wells(), well => (well, Liquid {})) }
+  for format in formats { _ = stack.add_plate(format) }
+  for step in steps {
+    expected = {
+      model = model.after(step)
+      Outcome.done(model.steps)
+    } catch problem {
+      :refused(problem)
+    }
+
+    outcome = Outcome.done(run(edit stack, step)) catch problem { :refused(problem) }
+    expect outcome == expected
+    expect_same(stack, model)
+  }
 }
 
 test "a stack agrees with a plain model" (steps: List<Step>, starts_wet: Bool) {
-  var stack = Stack.new(), model = Model { wells: Map.of(all_wells(), well => (well, Liquid {})) }
-  for format in formats { _ = stack.add_plate(format) }
-
   // From dry plates, most transfers would be refused.
   fills: List<Step> =
     List.filled_by(if starts_wet { 16 } else { 0 }, well => :fill(well, 5, 2 * well, well % 3))
-  for step in fills + steps {
-    number: Int? = run(edit stack, step) catch _ { none }
-    next = model.after(step)
-    expect number == next?.steps
-    if next is some(changed) { model = changed }
-  }
-
-  expect_same(stack, model)
+  expect_agreement(fills + steps)
 }
