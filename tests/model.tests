@@ -1,6 +1,7 @@
 // Runs generated protocols on a Stack and on a slow, plain model, which shares no code with it. The
 // model carries a whole history along with each drop, and lines plates up by where their wells lie.
 
+import random
 import ../dilution { Concentration }
 import ../history { Addition }
 import ../layout { Format, Move, Place, Well }
@@ -10,19 +11,21 @@ import ../plates { Contents, Stack }
 import ../problem { Problem, Shortfall }
 
 // The plates are tiny, so that steps often meet. The last two don't line up with each other.
-const formats = [
+const small_formats = [
   Format { rows: 1, columns: 1, capacity: 60, dead_volume: 3 },
   Format { rows: 2, columns: 2, capacity: 16, dead_volume: 0 },
   Format { rows: 4, columns: 2, capacity: 12, dead_volume: 1 },
   Format { rows: 1, columns: 3, capacity: 9, dead_volume: 0 },
 ]
 
-const ingredient_count = 2
+const ingredients = [Int.min_value(), -7, 0, 1, 1_000_003, Int.max_value()]
+const ingredient_count = 6
 
 // `behind` has the positions in the log of all that went into this liquid.
-data Liquid { volume: Int = 0, amounts: [Int; 2] = [0, 0], behind: Set<Int> = Set() }
+data Liquid { volume: Int = 0, amounts: [Int; 6] = [0; 6], behind: Set<Int> = Set() }
 
 data Model {
+  formats: List<Format>,
   wells: Map<Well, Liquid>,
   waste: Liquid = Liquid {},
   log: List<Addition> = [],
@@ -31,7 +34,7 @@ data Model {
 
 fn all_wells() -> List<Well> {
   var wells = List<Well>()
-  for plate, format in formats {
+  for plate, format in small_formats {
     for column in 0..format.columns {
       for row in 0..format.rows { wells.push(Well { plate, row, column }) }
     }
@@ -49,11 +52,14 @@ const missing_wells = [
 
 const named_wells: List<Well> = all_wells() + missing_wells
 
-fn Liquid.portions(self) -> List<Portion> {
-  List
-    .filled_by(ingredient_count, ingredient => Portion { ingredient, amount: @amounts[ingredient] })
-    .filter(portion => portion.amount > 0)
+fn Liquid.recipe(self) -> List<Portion> {
+  List.filled_by(ingredient_count, nth => Portion {
+    ingredient: ingredients[nth],
+    amount: @amounts[nth],
+  })
 }
+
+fn Liquid.portions(self) -> List<Portion> { @recipe().filter(portion => portion.amount > 0) }
 
 fn Liquid.mix_in(edit self, other: Liquid) {
   @volume += other.volume
@@ -61,10 +67,12 @@ fn Liquid.mix_in(edit self, other: Liquid) {
   @behind.add_all(other.behind)
 }
 
-// Tries every whole number, and keeps the closest. Of two that tie, it keeps the even one.
+// Tries the whole numbers on either side, and keeps the closer. If they tie, it keeps the even one.
 fn nearest(amount: Int, part: Int, whole: Int) -> Int {
-  List.filled_by(amount + 1, n => n).min_by(n => ((n * whole - amount * part).abs(), n % 2))
-    else panic("0 is tried")
+  exact = i128(amount) * part
+  below = Int(exact / whole)
+  [below, below + 1].min_by(n => (Int(i128(n) * whole - exact).abs(), n % 2))
+    else panic("two are tried")
 }
 
 fn Model.check_exists(self, well: Well) fails Problem {
@@ -73,7 +81,7 @@ fn Model.check_exists(self, well: Well) fails Problem {
 
 fn Model.pour(edit self, from: Well?, to: Well, liquid: Liquid) fails Problem {
   @check_exists(to)
-  available = formats[to.plate].capacity - @wells[to].volume
+  available = @formats[to.plate].capacity - @wells[to].volume
   if liquid.volume > available {
     fail :overflow(Shortfall { well: to, wanted: liquid.volume, available })
   }
@@ -89,7 +97,7 @@ fn Model.draw(edit self, from: Well, volume: Int) -> Liquid fails Problem {
   @check_exists(from)
   if volume == 0 { return Liquid {} }
   edit source = @wells[from]
-  available = max(source.volume - formats[from.plate].dead_volume, 0)
+  available = max(source.volume - @formats[from.plate].dead_volume, 0)
   if volume > available {
     fail :overdraw(Shortfall { well: from, wanted: volume, available })
   }
@@ -107,7 +115,7 @@ fn Model.draw(edit self, from: Well, volume: Int) -> Liquid fails Problem {
 
 fn Model.filled(self, well: Well, liquid: Liquid) -> Model fails Problem {
   @check_exists(well)
-  if liquid.volume < 0 or (liquid.volume == 0 and liquid.amounts != [0, 0]) { fail :bad_liquid }
+  if liquid.volume < 0 or (liquid.volume == 0 and liquid.amounts != [0; 6]) { fail :bad_liquid }
   var next = Model { ..self, steps: @steps + 1 }
   next.pour(none, well, liquid)
   next
@@ -148,8 +156,8 @@ fn lane_pairs(from_count: Int, to_count: Int, lanes: Lanes) -> List<(Int, Int)> 
   pairs
 }
 
-fn format_of(plate: Int) -> Format fails Problem {
-  formats.get(plate) else fail :no_such_plate(plate)
+fn Model.format_of(self, plate: Int) -> Format fails Problem {
+  @formats.get(plate) else fail :no_such_plate(plate)
 }
 
 fn paired_moves(
@@ -169,6 +177,109 @@ fn paired_moves(
   }
 
   moves
+}
+
+type Call =
+  | fill(Well, Liquid)
+  | transfer(Move)
+  | transfer_all(List<Move>)
+  | column(Column, Column, Lanes, Int)
+  | copy_plate(Int, Int, Lanes, Lanes, Int)
+
+fn Model.after(self, call: Call) -> Model fails Problem {
+  match call {
+    :fill(well, liquid) => @filled(well, liquid)
+    :transfer(move) => @transferred([move])
+    :transfer_all(moves) => @transferred(moves)
+    :column(from, to, rows, volume) => {
+      row_pairs = lane_pairs(@format_of(from.plate).rows, @format_of(to.plate).rows, rows)
+      @transferred(
+        paired_moves(from.plate, to.plate, row_pairs, [(from.column, to.column)], volume)
+      )
+    }
+    :copy_plate(from, to, rows, columns, volume) => {
+      (source, target) = (@format_of(from), @format_of(to))
+      row_pairs = lane_pairs(source.rows, target.rows, rows)
+      column_pairs = lane_pairs(source.columns, target.columns, columns)
+      @transferred(paired_moves(from, to, row_pairs, column_pairs, volume))
+    }
+  }
+}
+
+fn run(edit stack: Stack, call: Call) -> Int {
+  match call {
+    :fill(well, liquid) => stack.fill(well, liquid.volume, liquid.recipe().reversed())
+    :transfer(move) => stack.transfer(move.from, move.to, move.volume)
+    :transfer_all(moves) => stack.transfer_all(moves)
+    :column(from, to, rows, volume) => stack.transfer_column(from, to, rows, volume)
+    :copy_plate(from, to, rows, columns, volume) =>
+      stack.copy_plate(from, to, rows, columns, volume)
+  }
+}
+
+// Adds a unit at a time, from just short of the target. It returns none if the well is empty, would
+// overflow, or is so weak that it would meet the target with a unit less.
+fn diluent_by_drops(liquid: Liquid, capacity: Int, target: Concentration) -> Int? {
+  var volume = max(liquid.amounts[0] * target.volume / target.amount - 2, 0)
+  while liquid.amounts[0] * target.volume > target.amount * volume { volume += 1 }
+  if 0 < liquid.volume <= volume <= capacity { volume - liquid.volume } else { none }
+}
+
+fn expect_same(stack: Stack, model: Model) {
+  expect stack.contents(:waste)
+    == Contents { volume: model.waste.volume, reachable: 0, portions: model.waste.portions() }
+  for well, liquid in model.wells {
+    format = model.formats[well.plate]
+    reachable = max(liquid.volume - format.dead_volume, 0)
+    expect stack.contents(:well(well))
+      == Contents { volume: liquid.volume, reachable, portions: liquid.portions() }
+
+    history = liquid.behind.keys().sorted().map(at => model.log[at])
+    expect stack.history_of(well) == history
+    sources =
+      all_wells().filter(other => other != well and history.any(addition => addition.from == other))
+    expect stack.contributors(well) == sources.sorted_by(other => (other.plate, other.row))
+
+    target = Concentration { amount: 3, volume: 2 }
+    quoted: Int? = stack.diluent_needed(well, ingredients[0], target) catch _ { none }
+    expect quoted == diluent_by_drops(liquid, format.capacity, target)
+  }
+
+  for well in missing_wells {
+    expect stack.contents(:well(well)) fails :no_such_well(well)
+    expect stack.history_of(well) fails :no_such_well(well)
+    expect stack.contributors(well) fails :no_such_well(well)
+  }
+}
+
+type Outcome = done(Int) | refused(Problem)
+data Bench { stack: Stack, model: Model }
+
+// Each well holds `scale` times what it does in `small_formats`.
+fn Bench.new(scale: Int) -> Bench {
+  formats = small_formats.map(format => Format {
+    ..format,
+    capacity: format.capacity * scale,
+    dead_volume: format.dead_volume * scale,
+  })
+
+  var stack = Stack.new()
+  for format in formats { _ = stack.add_plate(format) }
+  Bench { stack, model: Model { formats, wells: Map.of(all_wells(), well => (well, Liquid {})) } }
+}
+
+// Compares the answers to a call, and all that can be read after it.
+fn Bench.compare(edit self, call: Call) {
+  expected = {
+    @model = @model.after(call)
+    Outcome.done(@model.steps)
+  } catch problem {
+    :refused(problem)
+  }
+
+  outcome = Outcome.done(run(edit @stack, call)) catch problem { :refused(problem) }
+  expect outcome == expected
+  expect_same(@stack, @model)
 }
 
 // Each of these ranges includes something that has to be refused.
@@ -196,98 +307,18 @@ fn lanes_of(offset: Offset?) -> Lanes {
   if offset is some(n) { :only(n) } else { :all }
 }
 
-fn Model.after(self, step: Step) -> Model fails Problem {
-  match step {
-    :fill(well, volume, a, b) => @filled(named_wells[well], Liquid { volume, amounts: [a, b] })
-    :transfer(hop) => @transferred([hop.move()])
-    :transfer_all(hops) => @transferred(hops.map(hop => hop.move()))
-    :column(from_number, to_number, rows, volume) => {
-      (from, to) = (named_wells[from_number], named_wells[to_number])
-      row_pairs = lane_pairs(format_of(from.plate).rows, format_of(to.plate).rows, lanes_of(rows))
-      @transferred(
-        paired_moves(from.plate, to.plate, row_pairs, [(from.column, to.column)], volume)
-      )
-    }
-    :copy_plate(from, to, rows, columns, volume) => {
-      (source, target) = (format_of(from), format_of(to))
-      row_pairs = lane_pairs(source.rows, target.rows, lanes_of(rows))
-      column_pairs = lane_pairs(source.columns, target.columns, lanes_of(columns))
-      @transferred(paired_moves(from, to, row_pairs, column_pairs, volume))
-    }
-  }
-}
+fn column_of(well: Well) -> Column { Column { plate: well.plate, column: well.column } }
 
-fn column_of(number: WellNumber) -> Column {
-  Column { plate: named_wells[number].plate, column: named_wells[number].column }
-}
-
-fn run(edit stack: Stack, step: Step) -> Int {
-  match step {
-    :fill(well, volume, a, b) => stack.fill(named_wells[well], volume, [
-      Portion { ingredient: 1, amount: b },
-      Portion { ingredient: 0, amount: a },
-    ])
-    :transfer(hop) => stack.transfer(hop.move().from, hop.move().to, hop.volume)
-    :transfer_all(hops) => stack.transfer_all(hops.map(hop => hop.move()))
+fn Step.call(self) -> Call {
+  match self {
+    :fill(well, volume, a, b) =>
+      :fill(named_wells[well], Liquid { volume, amounts: [a, 0, 0, b, 0, 0] })
+    :transfer(hop) => :transfer(hop.move())
+    :transfer_all(hops) => :transfer_all(hops.map(hop => hop.move()))
     :column(from, to, rows, volume) =>
-      stack.transfer_column(column_of(from), column_of(to), lanes_of(rows), volume)
+      :column(column_of(named_wells[from]), column_of(named_wells[to]), lanes_of(rows), volume)
     :copy_plate(from, to, rows, columns, volume) =>
-      stack.copy_plate(from, to, lanes_of(rows), lanes_of(columns), volume)
-  }
-}
-
-// Adds a unit at a time. It returns none if the well is empty, would overflow, or is so weak that
-// it would meet the target with a unit less.
-fn diluent_by_drops(liquid: Liquid, capacity: Int, target: Concentration) -> Int? {
-  var volume = 0
-  while liquid.amounts[0] * target.volume > target.amount * volume { volume += 1 }
-  if 0 < liquid.volume <= volume <= capacity { volume - liquid.volume } else { none }
-}
-
-fn expect_same(stack: Stack, model: Model) {
-  expect stack.contents(:waste)
-    == Contents { volume: model.waste.volume, reachable: 0, portions: model.waste.portions() }
-  for well, liquid in model.wells {
-    format = formats[well.plate]
-    reachable = max(liquid.volume - format.dead_volume, 0)
-    expect stack.contents(:well(well))
-      == Contents { volume: liquid.volume, reachable, portions: liquid.portions() }
-
-    history = liquid.behind.keys().sorted().map(at => model.log[at])
-    expect stack.history_of(well) == history
-    sources =
-      all_wells().filter(other => other != well and history.any(addition => addition.from == other))
-    expect stack.contributors(well) == sources.sorted_by(other => (other.plate, other.row))
-
-    target = Concentration { amount: 3, volume: 2 }
-    quoted: Int? = stack.diluent_needed(well, 0, target) catch _ { none }
-    expect quoted == diluent_by_drops(liquid, format.capacity, target)
-  }
-
-  for well in missing_wells {
-    expect stack.contents(:well(well)) fails :no_such_well(well)
-    expect stack.history_of(well) fails :no_such_well(well)
-    expect stack.contributors(well) fails :no_such_well(well)
-  }
-}
-
-type Outcome = done(Int) | refused(Problem)
-
-// Compares the answer to each step, and all that can be read after it.
-fn expect_agreement(steps: [Step]) {
-  var stack = Stack.new(), model = Model { wells: Map.of(all_wells(), well => (well, Liquid {})) }
-  for format in formats { _ = stack.add_plate(format) }
-  for step in steps {
-    expected = {
-      model = model.after(step)
-      Outcome.done(model.steps)
-    } catch problem {
-      :refused(problem)
-    }
-
-    outcome = Outcome.done(run(edit stack, step)) catch problem { :refused(problem) }
-    expect outcome == expected
-    expect_same(stack, model)
+      :copy_plate(from, to, lanes_of(rows), lanes_of(columns), volume)
   }
 }
 
@@ -295,5 +326,57 @@ test "a stack agrees with a plain model" (steps: List<Step>, starts_wet: Bool) {
   // From dry plates, most transfers would be refused.
   fills: List<Step> =
     List.filled_by(if starts_wet { 16 } else { 0 }, well => :fill(well, 5, 2 * well, well % 3))
-  expect_agreement(fills + steps)
+  var bench = Bench(1)
+  for step in fills + steps { bench.compare(step.call()) }
+}
+
+// Some of these moves take all that a tip can reach, so that wells run dry at any scale.
+fn Model.likely_move(self, edit rng: random.Rng, scale: Int) -> Move {
+  from = named_wells[rng.below(16)]
+  to: Place = if rng.below(4) == 0 { :waste } else { :well(named_wells[rng.below(16)]) }
+  reachable = max(@wells[from].volume - @formats[from.plate].dead_volume, 0)
+  Move {
+    from,
+    to,
+    volume: if rng.below(3) == 0 { reachable } else { rng.between(0, min(reachable, 2 * scale)) },
+  }
+}
+
+fn likely_lanes(edit rng: random.Rng) -> Lanes {
+  if rng.below(2) == 0 { :all } else { :only(rng.below(3) / 2) }
+}
+
+// Returns a call that has a good chance of going through.
+fn Model.likely_call(self, edit rng: random.Rng, scale: Int) -> Call {
+  (from, to) = (named_wells[rng.below(16)], named_wells[rng.below(16)])
+  match rng.below(6) {
+    0 | 1 => {
+      var liquid = Liquid { volume: rng.between(1, 6 * scale) }
+      for _ in 0..rng.below(4) {
+        liquid.amounts[rng.below(ingredient_count)] =
+          rng.between(1, if rng.below(2) == 0 { 3 } else { 40 * scale })
+      }
+
+      :fill(to, liquid)
+    }
+    2 => :transfer(@likely_move(edit rng, scale))
+    3 => :transfer_all(List.filled_by(rng.below(6), _ => @likely_move(edit rng, scale)))
+    4 => :column(column_of(from), column_of(to), likely_lanes(edit rng), rng.between(1, scale))
+    else => :copy_plate(
+      from.plate,
+      to.plate,
+      likely_lanes(edit rng),
+      likely_lanes(edit rng),
+      rng.between(1, scale),
+    )
+  }
+}
+
+// Generated lists are short and often refused, so their histories stay shallow.
+test "a long protocol agrees with the model, at any scale" (seed: u64) {
+  set_time_limit(120s)
+  scale = each(1, 1_000_000, 1 << 49)
+  var bench = Bench(scale), rng = random.new(seed)
+  for _ in 0..120 { bench.compare(bench.model.likely_call(edit rng, scale)) }
+  expect bench.model.steps >= 30
 }
