@@ -297,6 +297,7 @@ proof fn later_entries_change_nothing(entries: [Entry], longer: [Entry], link: S
 // Returns the positions of the entries behind a well's mixture, each once, in no particular order.
 // It's a loop because a history can be far deeper than the caller's stack.
 fn History.ancestry(self, well: Well) -> List<Size> {
+  claim terminates
   claim every at: Size { result.has(at) == @is_behind(well, at) }
   claim every j in 0..result.size {
     every i in 0..j { result[i] != result[j] }
@@ -305,6 +306,7 @@ fn History.ancestry(self, well: Well) -> List<Size> {
   var seen = Set<Size>(), pending = List<Size>()
   if @latest.get(well) is some(latest) { pending.push(latest) }
   while pending.pop() is some(at) {
+    decreases (@entries.size - seen.size, pending.size)
     invariant every found in seen { @is_behind(well, found) }
     invariant every found in pending { @is_behind(well, found) }
     invariant is_met(@latest.get(well), seen, pending)
@@ -314,6 +316,7 @@ fn History.ancestry(self, well: Well) -> List<Size> {
 
     if seen.has(at) { continue }
     seen.add(at)
+    proof pigeonhole_in_range(seen.keys(), found => found, 0, @entries.size)
     entry = @entries[at]
     proof links_lead_on(self, @latest.get(well), at)
     if entry.onto is some(onto) { pending.push(onto) }
