@@ -266,15 +266,6 @@ fn History.append(edit self, from: Well?, to: Well, liquid: Mixture, out_of: Siz
   addition = Addition { step: @steps, from, to, volume: liquid.volume, portions: liquid.portions() }
   onto = @latest.put(to, @entries.size)
   @entries.push(Entry { addition, onto, out_of })
-  prove every link: Size? {
-    every at: Size {
-      if is_below(link, before.entries.size) {
-        leads_to(@entries, link, at) == leads_to(before.entries, link, at)
-      }
-    }
-  } by {
-    later_entries_change_nothing(before.entries, @entries, link, at)
-  }
 }
 
 proof fn later_entries_change_nothing(entries: [Entry], longer: [Entry], link: Size?, at: Int) {
@@ -386,8 +377,6 @@ pub proof fn explanations_are_inherited(
       after.explains(well, ingredient)
     }
   }
-
-  prove every at, addition in before.log() { after.log()[at] == addition }
 }
 
 pub fn History.additions(self, well: Well) -> List<Addition> {

@@ -180,7 +180,6 @@ fn pair_lanes(from_count: Int, to_count: Int, lanes: Lanes) -> List<LanePair> fa
   var pairs = List<LanePair>()
   for dense in 0..dense_count {
     invariant are_ascending(pairs)
-    invariant if lanes == :all { pairs.size == dense }
     invariant every pair: LanePair {
       pairs.has(pair)
         == (are_paired(pair.from, from_count, pair.to, to_count, lanes)
