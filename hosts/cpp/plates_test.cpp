@@ -113,6 +113,32 @@ void wild_numbers_are_refused_and_dont_abort() {
   EXPECT_REFUSED(stack.transfer(a1, a2, most), overdraw);
 }
 
+// Nothing about the header is proved, so this shows that it doesn't narrow or clamp a number.
+void numbers_keep_all_of_their_bits() {
+  Stack stack;
+  for (int n = 0; n < 4; n++) stack.add_plate({1, 1, most, 0});
+  Well last{3, 0, 0};
+  stack.fill(a1, most, {{least, most}});
+  EXPECT_REFUSED(stack.transfer_column({0, 0}, {1, 0}, Lanes::all(), -1), negative_volume);
+  EXPECT_REFUSED(stack.copy_plate(0, 1, Lanes::all(), Lanes::all(), -1), negative_volume);
+
+  stack.transfer(a1, Well{1, 0, 0}, most);
+  stack.transfer_column({1, 0}, {2, 0}, Lanes::all(), most);
+  stack.copy_plate(2, 3, Lanes::all(), Lanes::all(), most);
+  EXPECT(stack.contents(last).volume == most && stack.concentration(last, least).amount == most);
+  Addition latest = stack.history_of(last).at(3);
+  EXPECT(latest.volume == most && latest.portions.at(0).ingredient == least);
+}
+
+// Each of these has a result type of its own, and the header reads them all with one constant.
+void every_reading_can_be_refused() {
+  Stack stack = dyed_plate();
+  Well missing{0, 8, 0};
+  EXPECT_REFUSED(stack.concentration(missing, dye), no_such_well);
+  EXPECT_REFUSED(stack.history_of(missing), no_such_well);
+  EXPECT_REFUSED(stack.contributors(missing), no_such_well);
+}
+
 void a_stack_can_be_moved() {
   Stack first = dyed_plate(), second(std::move(first)), third;
   third = std::move(second);
@@ -143,6 +169,8 @@ int main() {
   the_quoted_diluent_reaches_the_target();
   a_history_reaches_back_to_the_fill();
   wild_numbers_are_refused_and_dont_abort();
+  numbers_keep_all_of_their_bits();
+  every_reading_can_be_refused();
   a_stack_can_be_moved();
   several_threads_can_read_at_once();
 }
