@@ -66,26 +66,59 @@ of different densities, `rows` and `columns` pick the denser plate's lanes:
 | 384 to 96 | `Lanes::all()` for both | Each block of four is pooled |
 
 ## What's proved
+The proofs are of the calls in plates.stet, for any arguments. They stop there, before the C++
+header, and are about calls that don't run out of memory.
+
+**Plates and fills**
+- A plate is accepted exactly when it has a row, a column, some capacity and a dead volume from 0 to
+  that capacity. It has just the wells that its format says, and its format never changes.
+- A fill is accepted exactly when its well exists, it has no negative volume or amount, no
+  ingredient twice and none without volume, it fits in the well, and the stack's totals stay within
+  64 bits. A refusal gives the first of those reasons that applies.
 - Only a fill changes the total volume, or the total of any ingredient, across the wells and the
   waste. It adds just what it was given, to just that well.
 - A call that's refused changes nothing, and no well ever holds more than its capacity.
-- `transfer_all`, which every transfer goes through, is refused exactly when a move names a missing
-  well or a negative volume, or a well would overflow or lose some of its dead volume.
+
+**Transfers**
+- `transfer` makes the one move that it's given. `transfer_column` and `copy_plate` make one move of
+  the given volume for each picked pair of wells, and no others, a column at a time from the top
+  left. They're refused if a plate is missing, the plates don't line up or there's no such offset.
+- Apart from that, any transfer is refused exactly when a move names a missing well or a negative
+  volume, or a well would overflow or lose some of its dead volume.
 - Otherwise each tip moves the volume that was asked for, with its share of each ingredient to
   within half a unit, and nothing else moves. A place gains an ingredient only if one of its
   sources had it.
-- `contents` and `concentration` give the true volume and amounts.
+
+**Histories**
+- Each fill or move that puts liquid into a well is recorded once, with the step number that the
+  call returned, its wells, its volume and what it carried. A record never changes.
+- A fill adds its record to that well's history. After a transfer, a well's history is the moves
+  that put liquid into it, the histories that their sources had before the transfer, and its own
+  unless it was drawn dry. Nothing else changes a history.
+- `history_of` lists just that history, oldest first. `contributors` lists just the other wells that
+  its moves came from, once each, by plate, row and column. Both refuse only a missing well.
+- A well's history is empty exactly when the well is. Each ingredient in a well has a fill in its
+  history that brought some.
+
+**Readings**
+- `contents` and `concentration` give the true volume and amounts. A list of portions is in the
+  order of the ingredients' numbers, and leaves out those that are absent.
 - The diluent that's quoted reaches the target and fits in the well, and one unit less wouldn't
   reach it. For a target above zero, there's a quote whenever the well has liquid, isn't past the
   target yet and has room to get there.
 - No index is out of range, and no arithmetic on a volume or an amount overflows.
 
 ## What's only tested
-Generated protocols are compared with a plain model, and there are worked examples. Those cover
-histories and contributors, the moves that `transfer`, `transfer_column` and `copy_plate` ask for,
-which wells a plate has, when a plate or a fill is refused, and the reason that a refusal gives.
-The programs in hosts/cpp/ test the C++ header.
+- The reason that a transfer or a reading gives for a refusal, and the numbers in an overdraw or an
+  overflow.
+- That a share which is exactly halfway rounds to the even number.
+- The C++ header, by the programs in hosts/cpp/.
 
-That a history's links lead to real entries is checked at run time. Running out of memory ends the
-process, and the history only grows. A test of a million moves over 500 plates of 1536 wells takes
-about 2 seconds and 570 MB.
+Besides the worked examples, generated protocols are compared with a plain model after every step,
+which also checks that the claims say what was meant. Short ones include missing wells and negative
+volumes. Long ones have six ingredients, and wells that hold up to about 2^55.
+
+That the step number doesn't pass 64 bits is checked at run time. Running out of memory ends the
+process, and the history only grows. A plate's size has no limit, and a column transfer or a plate
+copy takes time and memory for every lane before it can be refused. A test of a million moves over
+500 plates of 1536 wells takes about 2 seconds and 570 MB.
