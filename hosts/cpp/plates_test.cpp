@@ -57,6 +57,16 @@ void transfers_reach_wells_and_waste() {
   EXPECT(stack.contents(Place::waste()).volume == 10);
 }
 
+void a_move_goes_to_the_well_that_its_numbers_name() {
+  Stack stack = dyed_plate();
+  stack.add_plate(plate_96);
+  stack.transfer_all({{{0, 0, 0}, {1, 2, 3}, 50}, {{0, 0, 0}, {0, 1, 4}, 20}});
+
+  EXPECT(stack.contents(Well{1, 2, 3}).volume == 50 && stack.contents(Well{0, 1, 4}).volume == 20);
+  EXPECT(stack.contents(Place::waste()).volume == 0);
+  EXPECT_REFUSED(stack.transfer_all({{a1, {2, 0, 0}, 1}}), no_such_well);
+}
+
 void a_refusal_says_why_and_changes_nothing() {
   Stack stack = dyed_plate();
   Refused refused = refusal([&] { stack.transfer_all({{a1, Place(a2), 50}, {a1, Place(a2), 50}}); });
@@ -164,6 +174,7 @@ void several_threads_can_read_at_once() {
 
 int main() {
   transfers_reach_wells_and_waste();
+  a_move_goes_to_the_well_that_its_numbers_name();
   a_refusal_says_why_and_changes_nothing();
   columns_and_plates_are_copied();
   the_quoted_diluent_reaches_the_target();
