@@ -4,6 +4,9 @@ set -eu
 
 stet build --lib c plates.stet -o dist/c
 
+# This one passes if it compiles.
+c++ -std=c++17 -fsyntax-only -iquote dist/c hosts/cpp/arguments_test.cpp
+
 compile() {
   name=$1
   shift
