@@ -34,7 +34,8 @@ To build the library and run the demo, which makes a dilution series:
     out/demo
 
 Put your own file in place of demo.cpp. hosts/cpp/plates.hpp wraps the generated C header,
-out/plates.h, which a program without exceptions can use directly.
+out/plates.h, which a program without exceptions can use directly. If you do, set each field by
+name, since a place and a choice of lanes both begin with a `kind`.
 
 ## The calls
 Volumes and amounts are whole numbers in units that you choose. Choose small ones, such as
@@ -46,7 +47,7 @@ columns count from 0.
 | `add_plate(format)` | Adds an empty plate or trough, and returns its number |
 | `fill(well, volume, portions)` | Adds liquid from outside. With no portions, that's plain diluent |
 | `transfer(from, to, volume)` | Moves liquid to a well or the waste |
-| `transfer_all(moves)` | Makes any list of moves as one transfer |
+| `transfer_all(moves)` | Makes any list of moves, each `{from, to, volume}`, as one transfer |
 | `transfer_column(from, to, rows, volume)` | Moves a whole column as one transfer |
 | `copy_plate(from, to, rows, columns, volume)` | Copies a whole plate as one transfer |
 | `contents(place)` | The volume, the part of it that a tip can reach, and the ingredients |

@@ -20,16 +20,23 @@ namespace plates {
 using Format = plates_Format;    // {rows, columns, capacity, dead_volume}
 using Well = plates_Well;        // {plate, row, column}, all counted from 0
 using Portion = plates_Portion;  // {ingredient, amount}
-using Move = plates_Move;        // {from, to, volume}
 using Column = plates_Column;    // {plate, column}
 using Concentration = plates_Concentration;  // {amount, volume}
 
-// A well or the waste. A Well converts to one.
+// Place and Lanes wrap C variants. They have constructors, since otherwise the first number in a
+// caller's braces would be taken for the variant's `kind`.
+
+// A well or the waste. A Well converts to one, and so does {plate, row, column}.
 struct Place : plates_Place {
   Place(Well at) : plates_Place{} {
     kind = plates_Place_well;
     well = at;
   }
+
+  Place(int64_t plate, int64_t row, int64_t column) : Place(Well{plate, row, column}) {}
+
+  // Without this, Place({plate, row, column}) would be ambiguous.
+  Place(const int64_t (&at)[3]) : Place(at[0], at[1], at[2]) {}
 
   static Place waste() {
     Place place{Well{}};
@@ -40,8 +47,17 @@ struct Place : plates_Place {
 
 // Which of the denser plate's rows or columns a transfer uses.
 struct Lanes : plates_Lanes {
-  static Lanes all() { return {{plates_Lanes_all, {}}}; }
-  static Lanes only(int64_t offset) { return {{plates_Lanes_only, {offset}}}; }
+  static Lanes all() { return Lanes({plates_Lanes_all, {}}); }
+  static Lanes only(int64_t offset) { return Lanes({plates_Lanes_only, {offset}}); }
+
+ private:
+  explicit Lanes(plates_Lanes lanes) : plates_Lanes(lanes) {}
+};
+
+struct Move {
+  Well from;
+  Place to;
+  int64_t volume;
 };
 
 struct Contents {
@@ -109,7 +125,10 @@ class Stack {
   }
 
   int64_t transfer_all(const std::vector<Move> &moves) {
-    return checked(plates_Stack_transfer_all(&stack_, {moves.data(), moves.size()})).ok;
+    std::vector<plates_Move> plain;
+    plain.reserve(moves.size());
+    for (const Move &move : moves) plain.push_back({move.from, move.to, move.volume});
+    return checked(plates_Stack_transfer_all(&stack_, {plain.data(), plain.size()})).ok;
   }
 
   int64_t transfer_column(Column from, Column to, Lanes rows, int64_t volume) {

@@ -67,6 +67,17 @@ void a_move_goes_to_the_well_that_its_numbers_name() {
   EXPECT_REFUSED(stack.transfer_all({{a1, {2, 0, 0}, 1}}), no_such_well);
 }
 
+void a_destination_can_be_written_in_any_way() {
+  Stack stack = dyed_plate();
+  int64_t plate = stack.add_plate(plate_96);
+  Well c4{plate, 2, 3};
+  stack.transfer_all({{a1, c4, 1}, {a1, Place(c4), 2}, {a1, {plate, 2, 3}, 4}});
+  stack.transfer(a1, {plate, 2, 3}, 8);
+  stack.transfer(a1, {{plate, 2, 3}}, 16);
+  stack.transfer(a1, Place({plate, 2, 3}), 32);
+  EXPECT(stack.contents({plate, 2, 3}).volume == 63 && stack.contents(a1).volume == 37);
+}
+
 void a_refusal_says_why_and_changes_nothing() {
   Stack stack = dyed_plate();
   Refused refused = refusal([&] { stack.transfer_all({{a1, Place(a2), 50}, {a1, Place(a2), 50}}); });
@@ -175,6 +186,7 @@ void several_threads_can_read_at_once() {
 int main() {
   transfers_reach_wells_and_waste();
   a_move_goes_to_the_well_that_its_numbers_name();
+  a_destination_can_be_written_in_any_way();
   a_refusal_says_why_and_changes_nothing();
   columns_and_plates_are_copied();
   the_quoted_diluent_reaches_the_target();
