@@ -1,6 +1,17 @@
 # Notes
 
 ## Open questions
+- **What's the largest plate that should be accepted?** We assume no limit, since the spec gives
+  none. So a garbled format is accepted, such as 200,000 rows by 10,000 columns, and copying that
+  plate runs out of memory and ends the planner, even if the copy was bound to be refused. If
+  `add_plate` refused more than, say, 1024 rows or columns, a copy would be 64 MB of moves at most.
+- **May the rounding of many tips add up?** We assume so: each tip rounds by itself, so that like
+  tips carry like amounts. If a tip's share is 0.4 of a unit, a whole 1536-well plate can get none,
+  and the 614 units stay in the trough. Smaller units make that negligible. The alternative is to
+  carry each tip's remainder to the next, which keeps the plate's total right, but not its evenness.
+- **Does one stack have to last for many millions of moves?** We assume not, and never free any
+  history. Filling and emptying one well two million times takes about 290 MB. The alternative is
+  to drop the records that no well's history reaches.
 - **Do the wells of a multiwell transfer move at once, or in turn?** We assume at once, as a
   multichannel head does: every tip draws, and then every tip dispenses. So liquid that arrives in a
   transfer can't be drawn by that transfer, and a serial dilution takes a call for each step.
@@ -41,6 +52,6 @@
   too. Others, such as 48 wells and 96, are refused.
 - Diluent is taken to have none of the ingredient. A well that would meet the target with a unit
   less of liquid is refused as already weaker. If the diluent wouldn't fit, the refusal says how
-  much it would be.
+  much it would be, unless the diluted volume would pass 64 bits, which is refused as too large.
 - When several moves of a transfer are at fault, the refusal is for the first bad draw, or failing
   that the first bad dispense. What it calls available is what the earlier moves left.

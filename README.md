@@ -86,9 +86,10 @@ header, and are about calls that don't run out of memory.
   left. They're refused if a plate is missing, the plates don't line up or there's no such offset.
 - Apart from that, any transfer is refused exactly when a move names a missing well or a negative
   volume, or a well would overflow or lose some of its dead volume.
-- Otherwise each tip moves the volume that was asked for, with its share of each ingredient to
-  within half a unit, and nothing else moves. A place gains an ingredient only if one of its
-  sources had it.
+- Otherwise each tip moves the volume that was asked for, and nothing else moves. A place gains an
+  ingredient only if one of its sources had it.
+- Each tip takes its share of each ingredient, to within half a unit, of what the tips before it
+  left in the well. That bounds one tip's error, and the errors of many tips can add up.
 
 **Histories**
 - Each fill or move that puts liquid into a well is recorded once, with the step number that the
@@ -119,7 +120,12 @@ Besides the worked examples, generated protocols are compared with a plain model
 which also checks that the claims say what was meant. Short ones include missing wells and negative
 volumes. Long ones have six ingredients, and wells that hold up to about 2^55.
 
-That the step number doesn't pass 64 bits is checked at run time. Running out of memory ends the
-process, and the history only grows. A plate's size has no limit, and a column transfer or a plate
-copy takes time and memory for every lane before it can be refused. A test of a million moves over
-500 plates of 1536 wells takes about 2 seconds and 570 MB.
+That the step number doesn't pass 64 bits is checked at run time.
+
+## Time and memory
+Running out of memory ends the process.
+- A test of a million moves over 500 plates of 1536 wells takes about 2 seconds and 570 MB.
+- The history only grows, even when wells are emptied. A fill or a move with one ingredient adds
+  about 150 bytes, and one with more adds more.
+- A plate's size has no limit, so check a format that comes from a file. A column transfer or a
+  plate copy lists all of its moves, at 64 bytes each, before it can be refused.
