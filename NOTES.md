@@ -5,20 +5,6 @@
   none. So a garbled format is accepted, such as 200,000 rows by 10,000 columns, and copying that
   plate runs out of memory and ends the planner, even if the copy was bound to be refused. If
   `add_plate` refused more than, say, 1024 rows or columns, a copy would be 64 MB of moves at most.
-- **May the rounding of many tips add up?** We assume so: each tip rounds by itself, so that like
-  tips carry like amounts. If a tip's share is 0.4 of a unit, a whole 1536-well plate can get none,
-  and the 614 units stay in the trough. Smaller units make that negligible. The alternative is to
-  carry each tip's remainder to the next, which keeps the plate's total right, but not its evenness.
-- **Does one stack have to last for many millions of moves?** We assume not, and never free any
-  history. Filling and emptying one well two million times takes about 290 MB. The alternative is
-  to drop the records that no well's history reaches.
-- **Do the wells of a multiwell transfer move at once, or in turn?** We assume at once, as a
-  multichannel head does: every tip draws, and then every tip dispenses. So liquid that arrives in a
-  transfer can't be drawn by that transfer, and a serial dilution takes a call for each step.
-- **Is an ingredient's amount a part of the volume?** We assume not. It has a unit of its own, such
-  as femtomoles in a volume of nanoliters, and plain diluent is volume with no ingredients.
-- **Should a plate copy skip empty wells?** We assume not: an empty source is an overdraw, and stops
-  the whole copy. For a partly filled plate, the caller lists the moves.
 
 ## Rules that must always hold
 1. A transfer never changes the total volume, or the total of any ingredient, across the wells and
@@ -34,9 +20,15 @@
 ## Other rules
 - A plate needs a row, a column and a capacity of at least 1. Its dead volume is anything from 0 to
   the whole capacity, in which case its wells take liquid and never give any.
+- An ingredient's amount has a unit of its own, such as femtomoles in a volume of nanoliters, and
+  isn't a part of the volume. Plain diluent is volume with no ingredients.
+- In one transfer, every tip draws before any dispenses. So liquid that arrives in a transfer can't
+  be drawn by that transfer, and a serial dilution takes a call for each step.
+- Each tip rounds by itself, so the errors of many tips may add up. If a tip's share is 0.4 of a
+  unit, a whole 1536-well plate can get none, and the 614 units stay in the trough.
 - A share that's exactly halfway between two whole units rounds to the even one.
-- Tips that draw from the same well draw in turn, each from what the last one left. A column goes
-  from the top down, and a plate a column at a time, from the left.
+- Tips that draw from the same well draw in turn, each from what the last one left. A list goes in
+  its own order, a column from the top down, and a plate a column at a time, from the left.
 - Any 64-bit number can name an ingredient, even a negative one.
 - A move or a fill of no volume is accepted, and leaves nothing in any history.
 - A well may be its own destination. That shows in its history, but a well is never listed as its
@@ -44,12 +36,15 @@
 - A well's history starts afresh when it's drawn dry. If a dead volume is left, so is its history.
 - A history lists what went in, and not what was drawn out. A well that gave only diluent, or a
   trace that rounded to nothing, still contributed. The waste has no history.
+- History is never freed, even when no well's history reaches it any more.
 - Nothing can be drawn from the waste, and it never overflows.
 - A fill of a real well is refused only if it has a negative volume or amount, lists an ingredient
   twice, has an ingredient but no volume, doesn't fit, or would take the stack's total volume, or
   its total of an ingredient, past the largest 64-bit integer.
 - Two plates line up if one's rows are a multiple of the other's, and for a plate copy their columns
   too. Others, such as 48 wells and 96, are refused.
+- An empty source is an overdraw, and stops a whole plate copy. For a partly filled plate, the
+  caller lists the moves.
 - Diluent is taken to have none of the ingredient. A well that would meet the target with a unit
   less of liquid is refused as already weaker. If the diluent wouldn't fit, the refusal says how
   much it would be, unless the diluted volume would pass 64 bits, which is refused as too large.
