@@ -34,6 +34,17 @@ test "an impossible plate is refused" {
   expect stack.add_plate(format) fails :bad_format
 }
 
+test "an oversized plate is refused with the limit, and uses up no plate number" {
+  most = Int.max_value()
+  var stack = Stack.new()
+  for (rows, columns) in [(1025, 1), (1, 1025), (200_000, 10_000), (most, most)] {
+    expect stack.add_plate(Format { ..plate_96, rows, columns }) fails :bad_format
+  }
+
+  expect describe(:bad_format).contains("1024")
+  expect stack.add_plate(Format { ..plate_96, rows: 1024, columns: 1024 }) == 0
+}
+
 test "a plate at the edge of what's possible is accepted, and its last well can be filled" {
   most = Int.max_value()
   format = each(

@@ -134,6 +134,17 @@ void wild_numbers_are_refused_and_dont_abort() {
   EXPECT_REFUSED(stack.transfer(a1, a2, most), overdraw);
 }
 
+void an_oversized_plate_is_refused_with_the_limit() {
+  Stack stack;
+  for (Format format : {Format{1025, 1, 200, 10}, Format{1, 1025, 200, 10},
+                        Format{200'000, 10'000, 200, 10}, Format{most, most, 200, 10}}) {
+    Refused refused = refusal([&] { stack.add_plate(format); });
+    EXPECT(refused.problem.kind == plates_Problem_bad_format);
+    EXPECT(std::string(refused.what()).find("1024") != std::string::npos);
+  }
+  EXPECT(stack.add_plate({1024, 1024, 200, 10}) == 0);
+}
+
 // Nothing about the header is proved, so this shows that it doesn't narrow or clamp a number.
 void numbers_keep_all_of_their_bits() {
   Stack stack;
@@ -192,6 +203,7 @@ int main() {
   the_quoted_diluent_reaches_the_target();
   a_history_reaches_back_to_the_fill();
   wild_numbers_are_refused_and_dont_abort();
+  an_oversized_plate_is_refused_with_the_limit();
   numbers_keep_all_of_their_bits();
   every_reading_can_be_refused();
   a_stack_can_be_moved();
