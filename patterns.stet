@@ -150,7 +150,7 @@ spec fn are_ascending(pairs: [LanePair]) -> Bool {
 fn pair_lanes(from_count: Int, to_count: Int, lanes: Lanes) -> List<LanePair> fails Problem {
   proved require from_count > 0 and to_count > 0
   claim succeeds == lines_up(from_count, to_count, lanes)
-  claim if succeeds { are_ascending(result) }
+  claim if succeeds { are_ascending(result) and result.size <= max(from_count, to_count) }
   claim if succeeds {
     every pair: LanePair {
       result.has(pair) == are_paired(pair.from, from_count, pair.to, to_count, lanes)
@@ -179,7 +179,7 @@ fn pair_lanes(from_count: Int, to_count: Int, lanes: Lanes) -> List<LanePair> fa
 
   var pairs = List<LanePair>()
   for dense in 0..dense_count {
-    invariant are_ascending(pairs)
+    invariant are_ascending(pairs) and pairs.size <= dense
     invariant every pair: LanePair {
       pairs.has(pair)
         == (are_paired(pair.from, from_count, pair.to, to_count, lanes)
@@ -213,6 +213,7 @@ fn moves_between(
 ) -> List<Move> {
   proved require are_ascending(rows) and are_ascending(columns)
   claim are_in_order(result)
+  claim result.size == rows.size * columns.size
   claim every move: Move {
     result.has(move)
       == (move.volume == volume
@@ -242,6 +243,9 @@ pub fn column_moves(
   claim succeeds == rows_line_up(formats, from.plate, to.plate, rows)
   claim if succeeds { are_column_moves(result, formats, from, to, rows, volume) }
 
+  // No format can make this list long enough to fill the caller's memory.
+  claim if succeeds { result.size <= 1024 }
+
   source = plate_format(formats, from.plate)
   target = plate_format(formats, to.plate)
   row_pairs = pair_lanes(source.rows, target.rows, rows)
@@ -268,6 +272,9 @@ pub fn plate_moves(
   claim if succeeds {
     are_plate_moves(result, formats, from, to, rows, columns, volume)
   }
+
+  // No format can make this list longer than about a million moves, which is 64 MB.
+  claim if succeeds { result.size <= 1024 * 1024 }
 
   // A copy never asks for a well that's off either plate.
   claim if succeeds {

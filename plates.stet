@@ -29,6 +29,7 @@ must only panic explicitly
 // The plates and the waste. `supplied` is all that has ever been put in from outside.
 pub type Stack { formats: List<Format>, liquids: Liquids, supplied: Mixture, history: History }
   claim every format in @formats { format.is_valid() }
+  claim every format in @formats { format.rows <= 1024 and format.columns <= 1024 }
   // Nothing is ever lost or made up.
   claim @liquids.total_volume() == @supplied.volume
   claim every ingredient: Ingredient {
@@ -70,6 +71,7 @@ export fn Stack.add_plate(edit self, format: Format) -> Int fails Problem {
   // This is spelled out apart from Format.is_valid, so that a slip there can't change the rule too.
   claim succeeds
     == (min(format.rows, format.columns) >= 1
+      and max(format.rows, format.columns) <= 1024
       and format.capacity >= max(format.dead_volume, 1)
       and format.dead_volume >= 0)
   claim if fails { fails :bad_format }
