@@ -1,10 +1,10 @@
 # Notes
 
 ## Open questions
-- **What's the largest plate that should be accepted?** We assume no limit, since the spec gives
-  none. So a garbled format is accepted, such as 200,000 rows by 10,000 columns, and copying that
-  plate runs out of memory and ends the planner, even if the copy was bound to be refused. If
-  `add_plate` refused more than, say, 1024 rows or columns, a copy would be 64 MB of moves at most.
+- **Will plates near the size limit hold many ingredients?** We assume not, and limit only the rows
+  and columns. Spreading ten ingredients over a plate of 1024 by 1024 takes 2 GB, and running out of
+  memory ends the planner. The alternative is to refuse a transfer whose tips would carry too many
+  portions in all.
 
 ## Rules that must always hold
 1. A transfer never changes the total volume, or the total of any ingredient, across the wells and
@@ -16,10 +16,15 @@
    ingredient, to the nearest whole unit.
 5. The diluent that's quoted is the least that brings a well down to the target, and it fits.
 6. A well's history has everything that went into the mixture that's there now, and nothing else.
+7. No plate in a stack has more than 1024 rows or 1024 columns, and no smaller one is refused for
+   its size.
 
 ## Other rules
 - A plate needs a row, a column and a capacity of at least 1. Its dead volume is anything from 0 to
-  the whole capacity, in which case its wells take liquid and never give any.
+  the whole capacity, in which case its wells take liquid and never give any. Capacity and the
+  number of plates have no limit.
+- A plate that's too large is refused as a bad format, with a message that gives the limit. A
+  refused plate uses up no plate number.
 - An ingredient's amount has a unit of its own, such as femtomoles in a volume of nanoliters, and
   isn't a part of the volume. Plain diluent is volume with no ingredients.
 - In one transfer, every tip draws before any dispenses. So liquid that arrives in a transfer can't

@@ -44,7 +44,7 @@ columns count from 0.
 
 | Call | What it does |
 |-|-|
-| `add_plate(format)` | Adds an empty plate or trough, and returns its number |
+| `add_plate(format)` | Adds an empty plate or trough of up to 1024 rows and 1024 columns, and returns its number |
 | `fill(well, volume, portions)` | Adds liquid from outside. With no portions, that's plain diluent |
 | `transfer(from, to, volume)` | Moves liquid to a well or the waste |
 | `transfer_all(moves)` | Makes any list of moves, each `{from, to, volume}`, as one transfer |
@@ -71,8 +71,10 @@ The proofs are of the calls in plates.stet, for any arguments. They stop there, 
 header, and are about calls that don't run out of memory.
 
 **Plates and fills**
-- A plate is accepted exactly when it has a row, a column, some capacity and a dead volume from 0 to
-  that capacity. It has just the wells that its format says, and its format never changes.
+- A plate is accepted exactly when it has 1 to 1024 rows, 1 to 1024 columns, some capacity and a
+  dead volume from 0 to that capacity. Any other is refused as a bad format, and uses up no number.
+- A plate has just the wells that its format says, and its format never changes. So no stack ever
+  holds a plate that's over the limit.
 - A fill is accepted exactly when its well exists, it has no negative volume or amount, no
   ingredient twice and none without volume, it fits in the well, and the stack's totals stay within
   64 bits. A refusal gives the first of those reasons that applies.
@@ -84,6 +86,7 @@ header, and are about calls that don't run out of memory.
 - `transfer` makes the one move that it's given. `transfer_column` and `copy_plate` make one move of
   the given volume for each picked pair of wells, and no others, a column at a time from the top
   left. They're refused if a plate is missing, the plates don't line up or there's no such offset.
+- A column transfer lists at most 1024 moves, and a plate copy at most 1024 times that.
 - Apart from that, any transfer is refused exactly when a move names a missing well or a negative
   volume, or a well would overflow or lose some of its dead volume.
 - Otherwise each tip moves the volume that was asked for, and nothing else moves. A place gains an
@@ -113,6 +116,7 @@ header, and are about calls that don't run out of memory.
 ## What's only tested
 - The reason that a transfer or a reading gives for a refusal, and the numbers in an overdraw or an
   overflow.
+- That the message for a bad format gives the limit.
 - That a share which is exactly halfway rounds to the even number.
 - The C++ header, by the programs in hosts/cpp/.
 
@@ -127,5 +131,7 @@ Running out of memory ends the process.
 - A test of a million moves over 500 plates of 1536 wells takes about 2 seconds and 570 MB.
 - The history only grows, even when wells are emptied. A fill or a move with one ingredient adds
   about 150 bytes, and one with more adds more.
-- A plate's size has no limit, so check a format that comes from a file. A column transfer or a
-  plate copy lists all of its moves, at 64 bytes each, before it can be refused.
+- A plate copy lists all of its moves before it can be refused, which is 64 MB at most.
+- Spreading one ingredient from a trough over a plate of 1024 by 1024 takes about a second and
+  750 MB, and copying that to another such plate brings it to 1.2 GB. Each further ingredient in
+  the trough adds about 140 MB to the spread, so ten take 2 GB.

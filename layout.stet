@@ -1,5 +1,9 @@
 // The shapes of plates, and the names of the places where liquid can be.
 
+// The most rows that a plate may have, and the most columns. A copy lists a move for each well, so
+// without a limit a garbled format could fill the caller's memory.
+pub const max_lanes = 1024
+
 // A kind of plate. Each well holds up to `capacity`, and a tip can't reach its last `dead_volume`.
 pub data Format { rows: Int, columns: Int, capacity: Int, dead_volume: Int }
 
@@ -14,7 +18,10 @@ Well is Shown {
 pub type Place = well(Well) | waste
 
 pub fn Format.is_valid(self) -> Bool {
-  @rows > 0 and @columns > 0 and @capacity > 0 and 0 <= @dead_volume <= @capacity
+  0 < @rows <= max_lanes
+    and 0 < @columns <= max_lanes
+    and @capacity > 0
+    and 0 <= @dead_volume <= @capacity
 }
 
 // Returns the format of the well's plate, or none if there's no such well.

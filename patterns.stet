@@ -150,7 +150,10 @@ spec fn are_ascending(pairs: [LanePair]) -> Bool {
 fn pair_lanes(from_count: Int, to_count: Int, lanes: Lanes) -> List<LanePair> fails Problem {
   proved require from_count > 0 and to_count > 0
   claim succeeds == lines_up(from_count, to_count, lanes)
-  claim if succeeds { are_ascending(result) and result.size <= max(from_count, to_count) }
+  claim if succeeds {
+    are_ascending(result) and result.size <= max(from_count, to_count)
+  }
+
   claim if succeeds {
     every pair: LanePair {
       result.has(pair) == are_paired(pair.from, from_count, pair.to, to_count, lanes)

@@ -50,7 +50,7 @@ test "a plate at the edge of what's possible is accepted, and its last well can 
   format = each(
     Format { rows: 1, columns: 1, capacity: 1, dead_volume: 0 },
     Format { ..plate_96, dead_volume: 200 },
-    Format { rows: most, columns: most, capacity: most, dead_volume: most },
+    Format { rows: 1024, columns: 1024, capacity: most, dead_volume: most },
   )
 
   var stack = stack_of([format])

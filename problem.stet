@@ -1,6 +1,6 @@
 // The reasons why a call is refused.
 
-import ./layout { Well }
+import ./layout { Well, max_lanes }
 
 // A well had only `available` to give, or room for only that much, when `wanted` was needed.
 pub data Shortfall { well: Well, wanted: Int, available: Int }
@@ -23,7 +23,8 @@ pub type Problem =
 Problem is Shown {
   fn text(self) -> Text {
     match self {
-      :bad_format => "a plate needs rows, columns, a capacity, and a dead volume within that"
+      :bad_format =>
+        "a plate needs 1 to {max_lanes} rows and columns, a capacity, and a dead volume within that"
       :no_such_plate(plate) => "there's no plate {plate}"
       :no_such_well(well) => "there's no well at {well}"
       :bad_liquid => "a liquid has a negative number, a repeated ingredient, or one with no volume"

@@ -1,5 +1,5 @@
-// Runs a campaign of about a million moves through the built library, and prints how long each part
-// took.
+// Runs a campaign of about a million moves through the built library, and a copy to the largest
+// plate. It prints how long each part took.
 #include <cassert>
 #include <chrono>
 #include <cstdio>
@@ -70,7 +70,22 @@ static void deep_history() {
   assert(stack.concentration(a, 1).amount + stack.concentration(b, 1).amount == 1'000'000);
 }
 
+static void largest_plate() {
+  Stack stack;
+  int64_t trough = stack.add_plate({1, 1, 2'097'152, 0});
+  int64_t plate = stack.add_plate({1024, 1024, 10, 0});
+  stack.fill({trough, 0, 0}, 2'097'152, {{1, 6'291'456}});
+
+  timed("a trough spread over the largest plate",
+        [&] { stack.copy_plate(trough, plate, Lanes::all(), Lanes::all(), 2); });
+
+  Contents left = stack.contents({trough, 0, 0}), last = stack.contents({plate, 1023, 1023});
+  assert(left.volume == 0 && left.portions.empty());
+  assert(last.volume == 2 && last.portions.size() == 1 && last.portions[0].amount == 6);
+}
+
 int main() {
   many_plates();
   deep_history();
+  largest_plate();
 }
