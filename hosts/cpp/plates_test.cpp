@@ -1,4 +1,6 @@
 // Tests the library through plates.hpp, as a C++ program calls it.
+#include <atomic>
+#include <cmath>
 #include <cstdio>
 #include <cstdlib>
 #include <limits>
@@ -24,6 +26,7 @@ constexpr int64_t dye = 1, salt = 2;
 constexpr int64_t most = std::numeric_limits<int64_t>::max();
 constexpr int64_t least = std::numeric_limits<int64_t>::min();
 constexpr Format plate_96{8, 12, 200, 10};
+constexpr Format no_dead_volume{8, 12, 200, 0};
 constexpr Well a1{0, 0, 0}, a2{0, 0, 1};
 
 template <class Call>
@@ -42,6 +45,14 @@ Stack dyed_plate() {
   Stack stack;
   stack.add_plate(plate_96);
   stack.fill(a1, 100, {{salt, 50}, {dye, 1000}});
+  return stack;
+}
+
+// Returns a plate that has no dead volume, with this in A1.
+Stack plate_with(int64_t volume, const std::vector<Portion> &portions = {}) {
+  Stack stack;
+  stack.add_plate(no_dead_volume);
+  stack.fill(a1, volume, portions);
   return stack;
 }
 
@@ -162,6 +173,30 @@ void numbers_keep_all_of_their_bits() {
   EXPECT(latest.volume == most && latest.portions.at(0).ingredient == least);
 }
 
+void a_volume_that_the_caller_rounds_is_moved() {
+  Stack stack = plate_with(100);
+  double part = 0.29;
+  stack.transfer(a1, a2, std::llround(part * 100));
+  EXPECT(stack.contents(a1).volume == 71 && stack.contents(a2).volume == 29);
+}
+
+void any_whole_number_type_is_a_volume() {
+  Stack stack = plate_with(100);
+  stack.transfer(a1, a2, int{1});
+  stack.transfer(a1, a2, size_t{2});
+  stack.transfer(a1, a2, int64_t{4});
+  EXPECT(stack.contents(a2).volume == 7);
+
+  enum { drop = 8 };
+  struct { unsigned volume : 5; } packed{16};
+  std::atomic<int> shared{32};
+  stack.transfer(a1, a2, drop);
+  stack.transfer(a1, a2, packed.volume);
+  stack.transfer(a1, a2, shared);
+  stack.transfer(a1, a2, {});
+  EXPECT(stack.contents(a2).volume == 63);
+}
+
 // Each of these has a result type of its own, and the header reads them all with one constant.
 void every_reading_can_be_refused() {
   Stack stack = dyed_plate();
@@ -205,6 +240,8 @@ int main() {
   wild_numbers_are_refused_and_dont_abort();
   an_oversized_plate_is_refused_with_the_limit();
   numbers_keep_all_of_their_bits();
+  a_volume_that_the_caller_rounds_is_moved();
+  any_whole_number_type_is_a_volume();
   every_reading_can_be_refused();
   a_stack_can_be_moved();
   several_threads_can_read_at_once();
