@@ -1,6 +1,9 @@
-// Checks, as it's compiled, that each number which a caller writes in braces lands in a 64-bit
-// field. C++ fills a plain struct's fields in order, right through the structs inside it. So if an
-// argument lays bare one of the C header's variants, a caller's number can be taken for its `kind`.
+// Checks, as it's compiled, that C++ can't silently misread a caller's number in either of two ways.
+// - Each number in braces has to land in a 64-bit field. C++ fills a plain struct's fields in order,
+//   right through the structs inside it. So if an argument lays bare one of the C header's variants,
+//   a caller's number can be taken for its `kind`.
+// - No argument may accept a floating-point number, since C++ would cut off its fraction.
+#include <atomic>
 #include <type_traits>
 
 #include "plates.hpp"
@@ -36,8 +39,14 @@ constexpr bool has_other_number() {
   else return has_other_number<T, Skipped..., AnyField>();
 }
 
+// The last of these stands for any class that converts to a floating-point number.
 template <class T>
-constexpr bool is_sound = !has_other_number<T>();
+constexpr bool takes_fraction =
+    std::is_convertible_v<float, T> || std::is_convertible_v<double, T> ||
+    std::is_convertible_v<long double, T> || std::is_convertible_v<std::atomic<double> &, T>;
+
+template <class T>
+constexpr bool is_sound = !has_other_number<T>() && !takes_fraction<T>;
 template <class T>
 constexpr bool is_sound<std::vector<T>> = is_sound<T>;
 
@@ -51,8 +60,16 @@ constexpr bool has_sound_arguments(Result (Stack::*)(Arguments...) const) {
   return (is_sound<std::decay_t<Arguments>> && ...);
 }
 
+template <class Result, class... Arguments>
+constexpr bool has_sound_arguments(Result (*)(Arguments...)) {
+  return (is_sound<std::decay_t<Arguments>> && ...);
+}
+
 // The check does find a `kind`, whether it comes first or deep in an item of a list.
 static_assert(!is_sound<plates_Lanes> && !is_sound<std::vector<plates_Move>>);
+
+// It also finds a plain integer, which any floating-point number converts to.
+static_assert(!is_sound<int64_t>);
 
 // Each of Stack's methods needs a line here.
 static_assert(has_sound_arguments(&Stack::add_plate));
@@ -66,5 +83,12 @@ static_assert(has_sound_arguments(&Stack::concentration));
 static_assert(has_sound_arguments(&Stack::diluent_needed));
 static_assert(has_sound_arguments(&Stack::history_of));
 static_assert(has_sound_arguments(&Stack::contributors));
+
+// So does any other function or constructor that takes a number.
+static_assert(has_sound_arguments(&Lanes::only));
+static_assert(std::is_constructible_v<Place, int, int, int>);
+static_assert(!std::is_constructible_v<Place, double, int, int>);
+static_assert(!std::is_constructible_v<Place, int, double, int>);
+static_assert(!std::is_constructible_v<Place, int, int, double>);
 
 }  // namespace
