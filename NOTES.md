@@ -5,6 +5,9 @@
   and columns. Spreading ten ingredients over a plate of 1024 by 1024 takes 2 GB, and running out of
   memory ends the planner. The alternative is to refuse a transfer whose tips would carry too many
   portions in all.
+- **Does the planner call the generated C header itself?** We assume that it goes through
+  plates.hpp, the only place where rule 8 can be kept. A function of plates.h still cuts a fraction,
+  as any C function does, and only `-Wfloat-conversion` warns of it.
 
 ## Rules that must always hold
 1. A transfer never changes the total volume, or the total of any ingredient, across the wells and
@@ -18,6 +21,8 @@
 6. A well's history has everything that went into the mixture that's there now, and nothing else.
 7. No plate in a stack has more than 1024 rows or 1024 columns, and no smaller one is refused for
    its size.
+8. No call of plates.hpp accepts a floating-point number that's passed to it directly. Such a call
+   doesn't compile, and one with a whole number of any type does.
 
 ## Other rules
 - A plate needs a row, a column and a capacity of at least 1. Its dead volume is anything from 0 to

@@ -42,6 +42,15 @@ Volumes and amounts are whole numbers in units that you choose. Choose small one
 nanoliters and femtomoles, since each tip's share is rounded to a whole unit. Plates, rows and
 columns count from 0.
 
+A call doesn't compile if it's passed a floating-point number, even 40.0, as a volume, a plate's
+number, an ingredient or a lane's offset. Round it as you mean to, as in `std::llround(part * 100)`.
+Whole-number types such as `int`, `size_t` and `int64_t` all work. A fraction can still be cut off
+where it isn't passed directly to a call of plates.hpp:
+- **Inside braces,** as in the move `{a1, a2, part * 100}`, it's left to the compiler to object, and
+  g++ may only warn. `-Werror=narrowing` makes that an error.
+- **With no warning,** if you assign it to a field, pass it to the C header's own functions, or in
+  C++20 build a struct with parentheses, as `moves.emplace_back(a1, a2, part * 100)` does.
+
 | Call | What it does |
 |-|-|
 | `add_plate(format)` | Adds an empty plate or trough of up to 1024 rows and 1024 columns, and returns its number |
@@ -118,7 +127,8 @@ header, and are about calls that don't run out of memory.
   overflow.
 - That the message for a bad format gives the limit.
 - That a share which is exactly halfway rounds to the even number.
-- The C++ header, by the programs in hosts/cpp/.
+- The C++ header, by the programs in hosts/cpp/ and by test/hosts.sh. That includes its refusal to
+  compile a floating-point argument.
 
 Besides the worked examples, generated protocols are compared with a plain model after every step,
 which also checks that the claims say what was meant. Short ones include missing wells and negative

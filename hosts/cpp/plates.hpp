@@ -6,6 +6,7 @@
 #include <optional>
 #include <stdexcept>
 #include <string>
+#include <type_traits>
 #include <utility>
 #include <vector>
 
@@ -23,6 +24,37 @@ using Portion = plates_Portion;  // {ingredient, amount}
 using Column = plates_Column;    // {plate, column}
 using Concentration = plates_Concentration;  // {amount, volume}
 
+namespace detail {
+
+// Only a whole number has a remainder. Unlike std::is_integral, this includes plain enums, and
+// classes that convert to an integer.
+template <class T, class = void>
+inline constexpr bool is_whole = false;
+template <class T>
+inline constexpr bool is_whole<T, std::void_t<decltype(std::declval<T>() % 2)>> = true;
+
+}  // namespace detail
+
+// The type of every parameter that's a number. It's an int64_t that a floating-point number doesn't
+// convert to, since C++ would silently cut off the fraction.
+class Whole {
+ public:
+  Whole(int64_t number = 0) : number_(number) {}
+
+  // For a class such as std::atomic<int>, which C++ wouldn't convert twice.
+  template <class T,
+            std::enable_if_t<std::is_class_v<std::decay_t<T>> && detail::is_whole<T>, int> = 0>
+  Whole(T &&number) : number_(std::forward<T>(number)) {}
+
+  template <class T, std::enable_if_t<!detail::is_whole<T>, int> = 0>
+  Whole(const T &) = delete;  // Round it first, as with std::llround.
+
+  operator int64_t() const { return number_; }
+
+ private:
+  int64_t number_;
+};
+
 // Place and Lanes wrap C variants. They have constructors, since otherwise the first number in a
 // caller's braces would be taken for the variant's `kind`.
 
@@ -33,7 +65,7 @@ struct Place : plates_Place {
     well = at;
   }
 
-  Place(int64_t plate, int64_t row, int64_t column) : Place(Well{plate, row, column}) {}
+  Place(Whole plate, Whole row, Whole column) : Place(Well{plate, row, column}) {}
 
   // Without this, Place({plate, row, column}) would be ambiguous.
   Place(const int64_t (&at)[3]) : Place(at[0], at[1], at[2]) {}
@@ -48,7 +80,7 @@ struct Place : plates_Place {
 // Which of the denser plate's rows or columns a transfer uses.
 struct Lanes : plates_Lanes {
   static Lanes all() { return Lanes({plates_Lanes_all, {}}); }
-  static Lanes only(int64_t offset) { return Lanes({plates_Lanes_only, {offset}}); }
+  static Lanes only(Whole offset) { return Lanes({plates_Lanes_only, {offset}}); }
 
  private:
   explicit Lanes(plates_Lanes lanes) : plates_Lanes(lanes) {}
@@ -116,11 +148,11 @@ class Stack {
 
   int64_t add_plate(Format format) { return checked(plates_Stack_add_plate(&stack_, &format)).ok; }
 
-  int64_t fill(Well well, int64_t volume, const std::vector<Portion> &portions = {}) {
+  int64_t fill(Well well, Whole volume, const std::vector<Portion> &portions = {}) {
     return checked(plates_Stack_fill(&stack_, &well, volume, {portions.data(), portions.size()})).ok;
   }
 
-  int64_t transfer(Well from, Place to, int64_t volume) {
+  int64_t transfer(Well from, Place to, Whole volume) {
     return checked(plates_Stack_transfer(&stack_, &from, &to, volume)).ok;
   }
 
@@ -131,11 +163,11 @@ class Stack {
     return checked(plates_Stack_transfer_all(&stack_, {plain.data(), plain.size()})).ok;
   }
 
-  int64_t transfer_column(Column from, Column to, Lanes rows, int64_t volume) {
+  int64_t transfer_column(Column from, Column to, Lanes rows, Whole volume) {
     return checked(plates_Stack_transfer_column(&stack_, &from, &to, &rows, volume)).ok;
   }
 
-  int64_t copy_plate(int64_t from, int64_t to, Lanes rows, Lanes columns, int64_t volume) {
+  int64_t copy_plate(Whole from, Whole to, Lanes rows, Lanes columns, Whole volume) {
     return checked(plates_Stack_copy_plate(&stack_, from, to, &rows, &columns, volume)).ok;
   }
 
@@ -145,11 +177,11 @@ class Stack {
     return {found.value.volume, found.value.reachable, detail::to_vector(found.value.portions)};
   }
 
-  Concentration concentration(Well well, int64_t ingredient) const {
+  Concentration concentration(Well well, Whole ingredient) const {
     return checked(plates_Stack_concentration(&stack_, &well, ingredient)).ok;
   }
 
-  int64_t diluent_needed(Well well, int64_t ingredient, Concentration target) const {
+  int64_t diluent_needed(Well well, Whole ingredient, Concentration target) const {
     return checked(plates_Stack_diluent_needed(&stack_, &well, ingredient, &target)).ok;
   }
 
