@@ -27,7 +27,7 @@ constexpr int64_t most = std::numeric_limits<int64_t>::max();
 constexpr int64_t least = std::numeric_limits<int64_t>::min();
 constexpr Format plate_96{8, 12, 200, 10};
 constexpr Format no_dead_volume{8, 12, 200, 0};
-constexpr Well a1{0, 0, 0}, a2{0, 0, 1};
+constexpr Well a1{0, 0, 0}, a2{0, 0, 1}, a3{0, 0, 2};
 
 template <class Call>
 Refused refusal(Call call) {
@@ -96,6 +96,23 @@ void a_refusal_says_why_and_changes_nothing() {
   EXPECT(refused.problem.overdraw.available == 40);
   EXPECT(refused.what() == std::string("plate 0, row 0, column 0 has 40 within reach, not 50"));
   EXPECT(stack.contents(a1).volume == 100 && stack.contents(a2).portions.empty());
+}
+
+// The first tip's half a unit rounds to the even 0, which leaves all of the dye for the second.
+void tips_draw_from_one_well_in_the_order_listed() {
+  for (auto [first, second] : {std::pair(a2, a3), std::pair(a3, a2)}) {
+    Stack stack = plate_with(2, {{dye, 1}});
+    stack.transfer_all({{a1, first, 1}, {a1, second, 1}});
+    EXPECT(stack.concentration(first, dye).amount == 0);
+    EXPECT(stack.concentration(second, dye).amount == 1);
+  }
+}
+
+void a_list_with_any_bad_move_is_refused_whole() {
+  Stack stack = plate_with(100);
+  EXPECT_REFUSED(stack.transfer_all({{a1, a2, 10}, {a1, a3, -1}}), negative_volume);
+  EXPECT_REFUSED(stack.transfer_all({{a1, a2, 10}, {a1, {0, 8, 0}, 0}}), no_such_well);
+  EXPECT(stack.contents(a1).volume == 100 && stack.contents(a2).volume == 0);
 }
 
 void columns_and_plates_are_copied() {
@@ -234,6 +251,8 @@ int main() {
   a_move_goes_to_the_well_that_its_numbers_name();
   a_destination_can_be_written_in_any_way();
   a_refusal_says_why_and_changes_nothing();
+  tips_draw_from_one_well_in_the_order_listed();
+  a_list_with_any_bad_move_is_refused_whole();
   columns_and_plates_are_copied();
   the_quoted_diluent_reaches_the_target();
   a_history_reaches_back_to_the_fill();
