@@ -190,6 +190,28 @@ void numbers_keep_all_of_their_bits() {
   EXPECT(latest.volume == most && latest.portions.at(0).ingredient == least);
 }
 
+void any_64_bit_number_can_name_an_ingredient() {
+  // Cut to 32 bits, the first of these would be the dye.
+  for (int64_t ingredient : {int64_t{4'294'967'297}, least, most}) {
+    Stack stack = plate_with(100, {{ingredient, 1000}, {dye, 400}});
+    EXPECT(stack.diluent_needed(a1, ingredient, {8, 1}) == 25);
+  }
+}
+
+// Each of these would go through if its number were cut to 32 bits, which would leave 0.
+void a_huge_number_is_not_taken_for_a_small_one() {
+  Stack stack = dyed_plate();
+  int64_t huge = int64_t{1} << 32;
+  Lanes all = Lanes::all();
+  EXPECT_REFUSED(stack.transfer_all({{a1, a2, huge}}), overdraw);
+  EXPECT_REFUSED(stack.copy_plate(huge, 0, all, all, 0), no_such_plate);
+  EXPECT_REFUSED(stack.copy_plate(0, huge, all, all, 0), no_such_plate);
+  EXPECT_REFUSED(stack.copy_plate(0, 0, Lanes::only(huge), all, 0), bad_offset);
+  for (Place place : {Place(huge, 0, 0), Place(0, huge, 0), Place(0, 0, huge)}) {
+    EXPECT_REFUSED(stack.contents(place), no_such_well);
+  }
+}
+
 void a_volume_that_the_caller_rounds_is_moved() {
   Stack stack = plate_with(100);
   double part = 0.29;
@@ -259,6 +281,8 @@ int main() {
   wild_numbers_are_refused_and_dont_abort();
   an_oversized_plate_is_refused_with_the_limit();
   numbers_keep_all_of_their_bits();
+  any_64_bit_number_can_name_an_ingredient();
+  a_huge_number_is_not_taken_for_a_small_one();
   a_volume_that_the_caller_rounds_is_moved();
   any_whole_number_type_is_a_volume();
   every_reading_can_be_refused();
