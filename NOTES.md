@@ -1,13 +1,7 @@
 # Notes
 
 ## Open questions
-- **Will plates near the size limit hold many ingredients?** We assume not, and limit only the rows
-  and columns. Spreading ten ingredients over a plate of 1024 by 1024 takes 2 GB, and running out of
-  memory ends the planner. The alternative is to refuse a transfer whose tips would carry too many
-  portions in all.
-- **Does the planner call the generated C header itself?** We assume that it goes through
-  plates.hpp, the only place where rule 8 can be kept. A function of plates.h still cuts a fraction,
-  as any C function does, and only `-Wfloat-conversion` warns of it.
+None.
 
 ## Rules that must always hold
 1. A transfer never changes the total volume, or the total of any ingredient, across the wells and
@@ -30,6 +24,8 @@
   number of plates have no limit.
 - A plate that's too large is refused as a bad format, with a message that gives the limit. A
   refused plate uses up no plate number.
+- There's no limit on ingredients, though many of them over a large plate can fill the memory.
+- The planner calls plates.hpp, and never the generated C header, where rule 8 can't be kept.
 - An ingredient's amount has a unit of its own, such as femtomoles in a volume of nanoliters, and
   isn't a part of the volume. Plain diluent is volume with no ingredients.
 - In one transfer, every tip draws before any dispenses. So liquid that arrives in a transfer can't
