@@ -17,6 +17,12 @@ None.
    its size.
 8. No call of plates.hpp accepts a floating-point number that's passed to it directly. Such a call
    doesn't compile, and one with a whole number of any type does.
+9. Every destination that a normalization makes holds exactly the final volume, with at most one
+   unit of the ingredient more than the target allows. It has the least diluent that would reach
+   the target if tips didn't round.
+10. A preview says exactly what the call would then do.
+11. A refused normalization changes nothing, and one that goes through keeps every rule of a
+    transfer.
 
 ## Other rules
 - A plate needs a row, a column and a capacity of at least 1. Its dead volume is anything from 0 to
@@ -51,8 +57,24 @@ None.
   too. Others, such as 48 wells and 96, are refused.
 - An empty source is an overdraw, and stops a whole plate copy. For a partly filled plate, the
   caller lists the moves.
-- Diluent is taken to have none of the ingredient. A well that would meet the target with a unit
-  less of liquid is refused as already weaker. If the diluent wouldn't fit, the refusal says how
-  much it would be, unless the diluted volume would pass 64 bits, which is refused as too large.
+- The diluent quote takes diluent to have none of the ingredient. A well that would meet the target
+  with a unit less of liquid is refused as already weaker. If the diluent wouldn't fit, the refusal
+  says how much it would be, unless the diluted volume would pass 64 bits, which is refused as too
+  large.
 - When several moves of a transfer are at fault, the refusal is for the first bad draw, or failing
   that the first bad dispense. What it calls available is what the earlier moves left.
+- A normalization works its pairs in order, each from what the earlier pairs' tips left in its
+  sample and in the diluent well. An empty diluent well counts as having none of the ingredient.
+- A pair is skipped for the first of these that applies: its sample is empty, the diluent quote
+  would call it already weaker, no sample volume of 1 or more would do, or its sample volume isn't
+  within reach.
+- The other pairs are made in one transfer, each as a move of diluent and then a move of sample.
+  That takes one step number, even if nothing moves. A preview takes none.
+- A normalization is refused for the first of these that applies: plates that a copy would refuse,
+  a bad target or a final volume under 1, a missing diluent well, and diluent that's at least as
+  strong as the target before the call. Then, pair by pair, it's refused for a missing sample, a
+  missing destination and, unless the pair is skipped, a destination that held liquid before the
+  call or that an earlier pair fills, a final volume over its capacity, and diluent out of reach.
+- A well that a normalization fills is still empty to its later pairs, as a sample or as diluent.
+- If rounding leaves the diluent as strong as the target partway through a normalization, that's no
+  refusal. A later sample that needs diluent is skipped as too strong.
