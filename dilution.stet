@@ -22,3 +22,31 @@ pub fn volume_at(amount: Int, target: Concentration) -> Int? {
 
   amount.mul_div(target.volume, target.amount, :ceiling)
 }
+
+// Returns the most of `sample`, up to `volume`, that's no stronger than the target once it's made
+// up to that volume with `diluent`. That's 0 if even one unit of it is too much.
+pub fn sample_volume_for(
+  sample: Concentration,
+  diluent: Concentration,
+  target: Concentration,
+  volume: Int,
+) -> Int {
+  proved require sample.amount >= 0 and sample.volume > 0
+  proved require diluent.amount >= 0 and diluent.volume > 0
+  proved require target.is_valid_target() and volume > 0
+
+  if lead_over(sample, target) <= 0 { return volume }
+  headroom = lead_over(target, diluent)
+  if headroom <= 0 { return 0 }
+
+  // This is volume * (target - diluent) / (sample - diluent). Its numerator can take 252 bits and
+  // its denominator 189, so it's divided in two steps, which rounds down just as one would.
+  scaled =
+    (i128(volume) * sample.volume).mul_div(headroom, lead_over(sample, diluent), :floor) else never
+  Int(scaled / target.volume)
+}
+
+// Returns how much stronger `a` is than `b`, times both of their volumes.
+fn lead_over(a: Concentration, b: Concentration) -> i128 {
+  i128(a.amount) * b.volume - i128(b.amount) * a.volume
+}
