@@ -88,7 +88,7 @@ pub spec fn is_fair_share(share: Int, amount: Int, part: Int, whole: Int) -> Boo
 }
 
 // Ties go to the even number, so that a long series of halvings doesn't drift one way.
-fn share_of(amount: Int, part: Int, whole: Int) -> Int {
+pub fn share_of(amount: Int, part: Int, whole: Int) -> Int {
   require amount >= 0, 0 < part <= whole
   claim is_fair_share(result, amount, part, whole)
   claim 0 <= result <= amount
