@@ -23,6 +23,15 @@ pub fn volume_at(amount: Int, target: Concentration) -> Int? {
   amount.mul_div(target.volume, target.amount, :ceiling)
 }
 
+// Whether a liquid would meet the target with a unit less of volume.
+pub fn is_already_weaker(liquid: Concentration, target: Concentration) -> Bool {
+  proved require liquid.amount >= 0 and target.is_valid_target()
+
+  volume_at(liquid.amount, target) is some(least) and least < liquid.volume
+}
+
+pub fn is_weaker(a: Concentration, b: Concentration) -> Bool { lead_over(a, b) < 0 }
+
 // Returns the most of `sample`, up to `volume`, that's no stronger than the target once it's made
 // up to that volume with `diluent`. That's 0 if even one unit of it is too much.
 pub fn sample_volume_for(

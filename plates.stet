@@ -13,6 +13,7 @@ import ./layout { Format, Move, Place, Well, added_to, drawn_from, format_at }
 import ./limits { check_transfer, format_of, is_allowed }
 import ./liquids { Liquids }
 import ./mixture { Ingredient, Mixture, Portion, are_tidy, is_possible_liquid, listed }
+import ./normalization { PairLine, Recipe, WellPair, plan }
 import ./patterns {
   Column, Lanes, are_column_moves, are_plate_moves, column_moves, plate_moves, plates_line_up,
   rows_line_up,
@@ -292,6 +293,12 @@ export fn Stack.copy_plate(
   claim if succeeds { result == @history.steps }
 
   @transfer_all(plate_moves(@formats, from, to, rows, columns, volume))
+}
+
+// Returns the lines or the refusal that `normalize` would give, and changes nothing.
+export fn Stack.preview_normalize(self, pairs: [WellPair], recipe: Recipe) -> List<PairLine>
+    fails Problem {
+  plan(@formats, @liquids, pairs, recipe)
 }
 
 // Returns what's in a well or the waste.

@@ -19,6 +19,8 @@ pub type Problem =
   | empty_well
   | bad_target
   | already_weaker
+  | diluent_too_strong
+  | destination_not_empty(Well)
 
 Problem is Shown {
   fn text(self) -> Text {
@@ -37,6 +39,8 @@ Problem is Shown {
       :empty_well => "an empty well has no concentration"
       :bad_target => "a target needs a positive amount and a positive volume"
       :already_weaker => "the well is already weaker than the target"
+      :diluent_too_strong => "the diluent is as strong as the target, or stronger"
+      :destination_not_empty(well) => "{well} already has liquid, or an earlier pair fills it"
     }
   }
 }

@@ -1,0 +1,104 @@
+// Works out how to bring samples to one strength and one volume, before any liquid moves.
+
+import ./dilution { Concentration, is_already_weaker, is_weaker, sample_volume_for }
+import ./forecast { Forecast }
+import ./layout { Format, Well }
+import ./limits { format_of, reachable }
+import ./liquids { Liquids }
+import ./mixture { Ingredient }
+import ./problem { Problem, Shortfall }
+
+pub data WellPair { sample: Well, destination: Well }
+
+// Each destination is to end at `volume`, with the ingredient at the target.
+pub data Recipe { diluent: Well, ingredient: Ingredient, target: Concentration, volume: Int }
+
+// Why a pair moves nothing.
+pub type Skip = empty | too_weak | too_strong | too_little
+
+// What goes into a destination. `concentration` is what it really ends at, once the tips round.
+pub data Mix { sample_volume: Int, diluent_volume: Int, concentration: Concentration }
+
+pub type Outcome = skipped(Skip) | made(Mix)
+
+// What becomes of one pair.
+pub data PairLine { sample: Well, destination: Well, outcome: Outcome }
+
+// An empty diluent well counts as having none of the ingredient.
+fn as_diluent(held: Concentration) -> Concentration {
+  if held.volume == 0 { Concentration { amount: 0, volume: 1 } } else { held }
+}
+
+// Returns a pair's sample volume, or fails with the reason to skip it.
+fn measure(sample: Concentration, within_reach: Int, diluent: Concentration, recipe: Recipe) -> Int
+    fails Skip {
+  if sample.volume == 0 { fail :empty }
+  if is_already_weaker(sample, recipe.target) { fail :too_weak }
+  volume = sample_volume_for(sample, as_diluent(diluent), recipe.target, recipe.volume)
+  if volume == 0 { fail :too_strong }
+  if volume > within_reach { fail :too_little }
+  volume
+}
+
+// Works one pair. `forecast` and `filled` have what the earlier pairs drew and filled.
+fn work_pair(
+  formats: [Format],
+  liquids: Liquids,
+  pair: WellPair,
+  recipe: Recipe,
+  edit forecast: Forecast,
+  edit filled: Set<Well>,
+) -> Outcome fails Problem {
+  sample = forecast.left_in(liquids, pair.sample)
+  diluent = forecast.left_in(liquids, recipe.diluent)
+  sample_in_reach = reachable(format_of(formats, pair.sample), sample.volume)
+  diluent_in_reach = reachable(format_of(formats, recipe.diluent), diluent.volume)
+  well = pair.destination
+  capacity = format_of(formats, well).capacity
+
+  sample_volume = measure(sample, sample_in_reach, diluent, recipe) catch reason {
+    return :skipped(reason)
+  }
+
+  if liquids.volume(:well(well)) > 0 or filled.has(well) { fail :destination_not_empty(well) }
+  if recipe.volume > capacity {
+    fail :overflow(Shortfall { well, wanted: recipe.volume, available: capacity })
+  }
+
+  diluent_volume = recipe.volume - sample_volume
+  if diluent_volume > diluent_in_reach {
+    fail :overdraw(Shortfall {
+      well: recipe.diluent,
+      wanted: diluent_volume,
+      available: diluent_in_reach,
+    })
+  }
+
+  filled.add(well)
+  from_diluent = forecast.draw(liquids, recipe.diluent, diluent_volume)
+  from_sample = forecast.draw(liquids, pair.sample, sample_volume)
+  concentration = Concentration { amount: from_diluent + from_sample, volume: recipe.volume }
+  :made(Mix { sample_volume, diluent_volume, concentration })
+}
+
+// Returns a line for each pair, in order, or fails with the first reason to refuse them all.
+pub fn plan(
+  formats: [Format],
+  liquids: Liquids,
+  pairs: [WellPair],
+  recipe: Recipe,
+) -> List<PairLine> fails Problem {
+  if not recipe.target.is_valid_target() or recipe.volume < 1 { fail :bad_target }
+  _ = format_of(formats, recipe.diluent)
+
+  var forecast = Forecast.new(recipe.ingredient), filled = Set<Well>(), lines = List<PairLine>()
+  diluent = as_diluent(forecast.left_in(liquids, recipe.diluent))
+  if not is_weaker(diluent, recipe.target) { fail :diluent_too_strong }
+
+  for pair in pairs {
+    outcome = work_pair(formats, liquids, pair, recipe, edit forecast, edit filled)
+    lines.push(PairLine { sample: pair.sample, destination: pair.destination, outcome })
+  }
+
+  lines
+}
