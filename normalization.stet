@@ -2,7 +2,7 @@
 
 import ./dilution { Concentration, is_already_weaker, is_weaker, sample_volume_for }
 import ./forecast { Forecast }
-import ./layout { Format, Well }
+import ./layout { Format, Move, Well }
 import ./limits { format_of, reachable }
 import ./liquids { Liquids }
 import ./mixture { Ingredient }
@@ -101,4 +101,16 @@ pub fn plan(
   }
 
   lines
+}
+
+// Lists a move of diluent and then a move of sample, for each pair that's made.
+pub fn moves_for(lines: [PairLine], diluent: Well) -> List<Move> {
+  var moves = List<Move>()
+  for line in lines {
+    :made(mix) = line.outcome else continue
+    moves.push(Move { from: diluent, to: :well(line.destination), volume: mix.diluent_volume })
+    moves.push(Move { from: line.sample, to: :well(line.destination), volume: mix.sample_volume })
+  }
+
+  moves
 }

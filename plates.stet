@@ -13,7 +13,7 @@ import ./layout { Format, Move, Place, Well, added_to, drawn_from, format_at }
 import ./limits { check_transfer, format_of, is_allowed }
 import ./liquids { Liquids }
 import ./mixture { Ingredient, Mixture, Portion, are_tidy, is_possible_liquid, listed }
-import ./normalization { PairLine, Recipe, WellPair, plan }
+import ./normalization { PairLine, Recipe, WellPair, moves_for, plan }
 import ./patterns {
   Column, Lanes, are_column_moves, are_plate_moves, column_moves, plate_moves, plates_line_up,
   rows_line_up,
@@ -59,6 +59,9 @@ pub type Stack { formats: List<Format>, liquids: Liquids, supplied: Mixture, his
 // `volume` includes the liquid that's too low for a tip, and `reachable` leaves it out. `portions`
 // has the ingredients that are present, in the order of their numbers.
 pub data Contents { volume: Int, reachable: Int, portions: List<Portion> }
+
+// `lines` has one for each pair, in order.
+pub data Normalization { step: Int, lines: List<PairLine> }
 
 export fn Stack.new() -> Stack {
   claim result.formats.is_empty() and result.liquids.total_volume() == 0
@@ -293,6 +296,15 @@ export fn Stack.copy_plate(
   claim if succeeds { result == @history.steps }
 
   @transfer_all(plate_moves(@formats, from, to, rows, columns, volume))
+}
+
+// Brings each pair's sample to the recipe's strength and volume in its destination, as a single
+// transfer. It skips a pair whose sample can't get there.
+export fn Stack.normalize(edit self, pairs: [WellPair], recipe: Recipe) -> Normalization
+    fails Problem {
+  lines = @preview_normalize(pairs, recipe)
+  step = @transfer_all(moves_for(lines, recipe.diluent))
+  Normalization { step, lines }
 }
 
 // Returns the lines or the refusal that `normalize` would give, and changes nothing.

@@ -1,11 +1,12 @@
 // Worked examples of normalizations. Samples are on plate 0, and destinations on plate 1.
 
 import ../dilution { Concentration }
+import ../history { Addition }
 import ../layout { Format, Well }
 import ../mixture { Portion }
 import ../normalization { Mix, Outcome, PairLine, Recipe, WellPair }
-import ../plates { Stack, describe }
-import ../problem { Shortfall }
+import ../plates { Normalization, Stack, describe }
+import ../problem { Problem, Shortfall }
 
 const dye = 1
 const plate_96 = Format { rows: 8, columns: 12, capacity: 200, dead_volume: 10 }
@@ -43,6 +44,147 @@ fn texts(lines: [PairLine]) -> List<Text> {
     :made(Mix { sample_volume, diluent_volume, concentration }) =>
       "{sample_volume} + {diluent_volume}, {concentration.amount} in {concentration.volume}"
   })
+}
+
+// Makes the call, and checks that a preview said just what it then did.
+fn normalize(edit stack: Stack, pairs: [WellPair], recipe: Recipe) -> Normalization fails Problem {
+  before = copy stack
+  previewed = stack.preview_normalize(pairs, recipe) catch problem {
+    expect stack.normalize(pairs, recipe) fails problem
+    expect stack == before
+    fail problem
+  }
+
+  done = stack.normalize(pairs, recipe)
+  expect done.lines == previewed
+  expect done.lines.map(line => WellPair { sample: line.sample, destination: line.destination })
+    == pairs
+  for line in done.lines {
+    if line.outcome is :made(mix) {
+      expect stack.concentration(line.destination, recipe.ingredient) == mix.concentration
+    }
+  }
+
+  done
+}
+
+fn volume_in(stack: Stack, well: Well) -> Int { stack.contents(:well(well)).volume }
+
+fn portion(ingredient: Int, amount: Int) -> Portion { Portion { ingredient, amount } }
+
+test "a buffer that has the ingredient is allowed for, and other ingredients come along" {
+  (sample, destination) = (at(0, "A1"), at(1, "A1"))
+  buffer = [portion(dye, 10_000), portion(2, 2000)]
+  stock = [portion(dye, 10_000), portion(3, 500)]
+  var stack = new_stack()
+  stack.fill(trough, 1000, buffer)
+  stack.fill(sample, 100, stock)
+
+  done = normalize(edit stack, [pair("A1", "A1")], recipe_for(per(20, 1), 90))
+  expect done.step == 3 and texts(done.lines) == ["10 + 80, 1800 in 90"]
+  expect stack.contents(:well(destination)).portions
+    == [portion(dye, 1800), portion(2, 160), portion(3, 50)]
+  of_buffer = [portion(dye, 800), portion(2, 160)]
+  of_stock = [portion(dye, 1000), portion(3, 50)]
+  expect stack.history_of(destination) == [
+    Addition { step: 1, from: none, to: trough, volume: 1000, portions: buffer },
+    Addition { step: 2, from: none, to: sample, volume: 100, portions: stock },
+    Addition { step: 3, from: trough, to: destination, volume: 80, portions: of_buffer },
+    Addition { step: 3, from: sample, to: destination, volume: 10, portions: of_stock },
+  ]
+  expect stack.contributors(destination) == [sample, trough]
+  expect volume_in(stack, trough) == 920 and volume_in(stack, sample) == 90
+}
+
+test "tips draw in turn, and round" {
+  var stack = new_stack(Format { ..plate_96, dead_volume: 0 })
+  stack.fill(trough, 1000, [])
+  stack.fill(at(0, "A1"), 5, dyed(13))
+  pairs = ["A1", "A2", "A3", "A4"].map(name => pair("A1", name))
+  expect texts(normalize(edit stack, pairs, recipe_for(per(1, 1), 5)).lines)
+    == ["1 + 4, 3 in 5", "2 + 3, 5 in 5", "2 + 3, 5 in 5", "empty"]
+
+  stack.fill(at(0, "B1"), 2, dyed(7))
+  expect texts(normalize(edit stack, [pair("B1", "B1")], recipe_for(per(1, 2), 7)).lines)
+    == ["1 + 6, 4 in 7"]
+}
+
+test "a trough that runs short refuses every pair, and uses up no step number" {
+  var stack = new_stack()
+  stack.fill(trough, 199, [])
+  for name in ["A1", "A2"] { stack.fill(at(0, name), 100, dyed(2000)) }
+  (pairs, recipe) = ([pair("A1", "A1"), pair("A2", "A2")], recipe_for(per(10, 1), 100))
+  short = Shortfall { well: trough, wanted: 50, available: 49 }
+  expect normalize(edit stack, pairs, recipe) fails :overdraw(short)
+
+  expect stack.fill(trough, 1, []) == 4
+  done = normalize(edit stack, pairs, recipe)
+  expect done.step == 5 and texts(done.lines) == ["50 + 50, 1000 in 100", "50 + 50, 1000 in 100"]
+}
+
+test "each fault refuses the whole call, and an empty list takes a step" {
+  var stack = new_stack()
+  stack.fill(trough, 1000, dyed(5000))
+  stack.fill(at(0, "A1"), 100, dyed(10_000))
+  stack.fill(at(1, "A2"), 1, [])
+  (first, recipe) = (pair("A1", "A1"), recipe_for(per(10, 1), 100))
+
+  expect normalize(edit stack, [first], Recipe { ..recipe, volume: 0 }) fails :bad_target
+  expect normalize(edit stack, [first], recipe_for(per(5, 1), 100)) fails :diluent_too_strong
+  over = Shortfall { well: at(1, "A1"), wanted: 201, available: 200 }
+  expect normalize(edit stack, [first], Recipe { ..recipe, volume: 201 }) fails :overflow(over)
+  expect normalize(edit stack, [pair("A1", "A2")], recipe) fails :destination_not_empty(at(1, "A2"))
+  expect normalize(edit stack, [first, first], recipe) fails :destination_not_empty(at(1, "A1"))
+  expect normalize(edit stack, [first, pair("A3", "I1")], recipe) fails :no_such_well(at(1, "I1"))
+  expect normalize(edit stack, [], recipe) == Normalization { step: 4, lines: [] }
+}
+
+test "large numbers are exact" {
+  e18 = 1_000_000_000_000_000_000
+  var stack = Stack.new()
+  _ = stack.add_plate(Format { rows: 1, columns: 3, capacity: Int.max_value(), dead_volume: 0 })
+  stack.fill(at(0, "A1"), 4 * e18, dyed(4 * e18 + 1))
+  stack.fill(at(0, "A2"), 4 * e18, dyed(e18))
+
+  pairs = [WellPair { sample: at(0, "A1"), destination: at(0, "A3") }]
+  recipe = Recipe { ..recipe_for(per(e18, 2 * e18), 3 * e18), diluent: at(0, "A2") }
+  expect texts(normalize(edit stack, pairs, recipe).lines)
+    == ["{e18 - 1} + {2 * e18 + 1}, 1499999999999999999 in {3 * e18}"]
+}
+
+test "a well that a pair fills is still empty to later pairs, as a sample or as diluent" {
+  var stack = new_stack()
+  stack.fill(at(0, "A1"), 200, dyed(2000))
+  stack.fill(at(0, "A2"), 100, dyed(2000))
+  into_trough = WellPair { sample: at(0, "A1"), destination: trough }
+  out_of_trough = WellPair { sample: trough, destination: at(1, "A1") }
+  recipe = recipe_for(per(10, 1), 160)
+  expect normalize(edit stack, [into_trough, pair("A2", "A2")], recipe) fails :overdraw(Shortfall {
+    well: trough,
+    wanted: 80,
+    available: 0,
+  })
+
+  expect texts(normalize(edit stack, [into_trough, out_of_trough], recipe).lines)
+    == ["160 + 0, 1600 in 160", "empty"]
+}
+
+test "a sample that a pair draws dry still can't be a destination" {
+  var stack = new_stack(Format { ..plate_96, dead_volume: 0 })
+  for name in ["A1", "A2"] { stack.fill(at(0, name), 50, dyed(500)) }
+  pairs = [pair("A1", "A1"), WellPair { sample: at(0, "A2"), destination: at(0, "A1") }]
+  expect normalize(edit stack, pairs, recipe_for(per(10, 1), 50)) fails :destination_not_empty(
+    at(0, "A1")
+  )
+}
+
+test "the diluent well can be a sample, from what the earlier pairs left in it" {
+  var stack = new_stack()
+  stack.fill(trough, 250, dyed(2491))
+  stack.fill(at(0, "A1"), 100, dyed(1010))
+  pairs = [pair("A1", "A1"), WellPair { sample: trough, destination: at(1, "A2") }]
+  expect texts(normalize(edit stack, pairs, recipe_for(per(10, 1), 80)).lines)
+    == ["21 + 59, 800 in 80", "80 + 0, 797 in 80"]
 }
 
 test "a pair is skipped for the first reason that applies" {
