@@ -6,6 +6,7 @@ import ./layout { Format, Move, Well }
 import ./limits { format_of, reachable }
 import ./liquids { Liquids }
 import ./mixture { Ingredient }
+import ./patterns { Lanes, plate_moves }
 import ./problem { Problem, Shortfall }
 
 pub data WellPair { sample: Well, destination: Well }
@@ -113,4 +114,18 @@ pub fn moves_for(lines: [PairLine], diluent: Well) -> List<Move> {
   }
 
   moves
+}
+
+// Pairs the wells of two plates as a copy does, in the same order.
+pub fn plate_pairs(
+  formats: [Format],
+  from: Int,
+  to: Int,
+  rows: Lanes,
+  columns: Lanes,
+) -> List<WellPair> fails Problem {
+  plate_moves(formats, from, to, rows, columns, 0).map(move => {
+    :well(destination) = move.to else panic("a copy never uses the waste")
+    WellPair { sample: move.from, destination }
+  })
 }

@@ -13,7 +13,7 @@ import ./layout { Format, Move, Place, Well, added_to, drawn_from, format_at }
 import ./limits { check_transfer, format_of, is_allowed }
 import ./liquids { Liquids }
 import ./mixture { Ingredient, Mixture, Portion, are_tidy, is_possible_liquid, listed }
-import ./normalization { PairLine, Recipe, WellPair, moves_for, plan }
+import ./normalization { PairLine, Recipe, WellPair, moves_for, plan, plate_pairs }
 import ./patterns {
   Column, Lanes, are_column_moves, are_plate_moves, column_moves, plate_moves, plates_line_up,
   rows_line_up,
@@ -311,6 +311,30 @@ export fn Stack.normalize(edit self, pairs: [WellPair], recipe: Recipe) -> Norma
 export fn Stack.preview_normalize(self, pairs: [WellPair], recipe: Recipe) -> List<PairLine>
     fails Problem {
   plan(@formats, @liquids, pairs, recipe)
+}
+
+// Normalizes each picked pair of wells on two plates, in the order that a copy takes them.
+export fn Stack.normalize_plate(
+  edit self,
+  from: Int,
+  to: Int,
+  rows: Lanes,
+  columns: Lanes,
+  recipe: Recipe,
+) -> Normalization fails Problem {
+  @normalize(plate_pairs(@formats, from, to, rows, columns), recipe)
+}
+
+// Returns the lines or the refusal that `normalize_plate` would give, and changes nothing.
+export fn Stack.preview_normalize_plate(
+  self,
+  from: Int,
+  to: Int,
+  rows: Lanes,
+  columns: Lanes,
+  recipe: Recipe,
+) -> List<PairLine> fails Problem {
+  @preview_normalize(plate_pairs(@formats, from, to, rows, columns), recipe)
 }
 
 // Returns what's in a well or the waste.

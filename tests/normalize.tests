@@ -5,6 +5,7 @@ import ../history { Addition }
 import ../layout { Format, Well }
 import ../mixture { Portion }
 import ../normalization { Mix, Outcome, PairLine, Recipe, WellPair }
+import ../patterns { Lanes }
 import ../plates { Normalization, Stack, describe }
 import ../problem { Problem, Shortfall }
 
@@ -252,4 +253,71 @@ test "diluent that rounding makes too strong skips a later pair, and refuses not
   lines =
     stack.preview_normalize([pair("A1", "A1"), pair("A1", "A2")], recipe_for(per(1, 108), 100))
   expect texts(lines) == ["1 + 99, 0 in 100", "too_strong"]
+}
+
+test "a partly filled plate has a line for every well" {
+  var stack = new_stack()
+  stack.fill(trough, 1000, [])
+  stack.fill(at(1, "H1"), 50, [])
+  samples = [(100, 3000), (150, 1491), (150, 1490), (100, 100_100), (59, 1180), (60, 1200)]
+  for row, (volume, amount) in samples {
+    stack.fill(Well { plate: 0, row, column: 0 }, volume, dyed(amount))
+  }
+
+  recipe = recipe_for(per(10, 1), 100)
+  previewed = stack.preview_normalize_plate(0, 1, :all, :all, recipe)
+  lines = stack.normalize_plate(0, 1, :all, :all, recipe).lines
+  expect lines == previewed and lines.size == 96
+  expect texts(lines[..6]) == [
+    "33 + 67, 990 in 100",
+    "100 + 0, 994 in 100",
+    "too_weak",
+    "too_strong",
+    "too_little",
+    "50 + 50, 1000 in 100",
+  ]
+  expect lines[6..].all(line => line.outcome == :skipped(:empty))
+  expect volume_in(stack, trough) == 883
+}
+
+test "a plate is normalized into a quadrant, a column at a time" {
+  var stack = new_stack()
+  dense = stack.add_plate(Format { rows: 16, columns: 24, capacity: 100, dead_volume: 5 })
+  stack.fill(trough, 10_000, [])
+  for column in 0..10 {
+    for row in 0..8 {
+      stack.fill(Well { plate: 0, row, column }, 100, dyed(2000 + 1000 * column))
+    }
+  }
+
+  recipe = recipe_for(per(10, 1), 60)
+  previewed = stack.preview_normalize_plate(0, dense, :only(0), :only(1), recipe)
+  lines = stack.normalize_plate(0, dense, :only(0), :only(1), recipe).lines
+  expect lines == previewed and lines.size == 96
+  for (nth, sample, destination, text) in [
+    (0, "A1", "A2", "30 + 30, 600 in 60"),
+    (9, "B2", "C4", "20 + 40, 600 in 60"),
+    (79, "H10", "O20", "5 + 55, 550 in 60"),
+  ] {
+    expect lines[nth].sample == at(0, sample) and lines[nth].destination == at(dense, destination)
+    expect texts(lines)[nth] == text
+  }
+
+  expect lines[80..].all(line => line.outcome == :skipped(:empty))
+  expect volume_in(stack, trough) == 6152
+}
+
+test "plates that a copy would refuse come before any other fault" {
+  var stack = new_stack()
+  plate_48 = stack.add_plate(Format { ..plate_96, rows: 6, columns: 8 })
+  (to, rows, problem) = each(
+    (4, Lanes.all, Problem.no_such_plate(4)),
+    (plate_48, Lanes.all, Problem.mismatched_plates),
+    (1, Lanes.only(1), Problem.bad_offset),
+    (1, Lanes.only(0), Problem.bad_target),
+  )
+
+  recipe = recipe_for(per(0, 1), 100)
+  expect stack.preview_normalize_plate(0, to, rows, :all, recipe) fails problem
+  expect stack.normalize_plate(0, to, rows, :all, recipe) fails problem
 }
