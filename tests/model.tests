@@ -1,13 +1,15 @@
 // Runs generated protocols on a Stack and on a slow, plain model, which shares no code with it. The
 // model carries a whole history along with each drop, and lines plates up by where their wells lie.
 
+import big { Integer }
 import random
 import ../dilution { Concentration }
 import ../history { Addition }
 import ../layout { Format, Move, Place, Well }
 import ../mixture { Portion }
+import ../normalization { Mix, PairLine, Recipe, Skip, WellPair }
 import ../patterns { Column, Lanes }
-import ../plates { Contents, Stack }
+import ../plates { Contents, Normalization, Stack }
 import ../problem { Problem, Shortfall }
 
 // The plates are tiny, so that steps often meet. The last two don't line up with each other.
@@ -179,6 +181,20 @@ fn paired_moves(
   moves
 }
 
+fn Model.copy_moves(
+  self,
+  from: Int,
+  to: Int,
+  rows: Lanes,
+  columns: Lanes,
+  volume: Int,
+) -> List<Move> fails Problem {
+  (source, target) = (@format_of(from), @format_of(to))
+  row_pairs = lane_pairs(source.rows, target.rows, rows)
+  column_pairs = lane_pairs(source.columns, target.columns, columns)
+  paired_moves(from, to, row_pairs, column_pairs, volume)
+}
+
 type Call =
   | fill(Well, Liquid)
   | transfer(Move)
@@ -197,12 +213,8 @@ fn Model.after(self, call: Call) -> Model fails Problem {
         paired_moves(from.plate, to.plate, row_pairs, [(from.column, to.column)], volume)
       )
     }
-    :copy_plate(from, to, rows, columns, volume) => {
-      (source, target) = (@format_of(from), @format_of(to))
-      row_pairs = lane_pairs(source.rows, target.rows, rows)
-      column_pairs = lane_pairs(source.columns, target.columns, columns)
-      @transferred(paired_moves(from, to, row_pairs, column_pairs, volume))
-    }
+    :copy_plate(from, to, rows, columns, volume) =>
+      @transferred(@copy_moves(from, to, rows, columns, volume))
   }
 }
 
@@ -379,4 +391,202 @@ test "a long protocol agrees with the model, at any scale" (seed: u64) {
   var bench = Bench(scale), rng = random.new(seed)
   for _ in 0..120 { bench.compare(bench.model.likely_call(edit rng, scale)) }
   expect bench.model.steps >= 30
+}
+
+fn product(factors: [Int]) -> Integer {
+  var total = Integer.from_int(1)
+  for factor in factors { total = total.mul_int(factor) }
+  total
+}
+
+fn Liquid.amount_of(self, ingredient: Int) -> Int {
+  @amounts[ingredients.find(ingredient) else panic("a recipe uses one of the six")]
+}
+
+// Compares an unrounded mix with the target, and is negative if the mix is weaker.
+fn versus_target(sample: Liquid, taken: Int, diluent: Liquid, recipe: Recipe) -> Int {
+  (sample_in, diluent_in) = (max(sample.volume, 1), max(diluent.volume, 1))
+  of_sample = product([taken, sample.amount_of(recipe.ingredient), diluent_in])
+  of_diluent = product([recipe.volume - taken, diluent.amount_of(recipe.ingredient), sample_in])
+  allowed = product([recipe.volume, recipe.target.amount, sample_in, diluent_in])
+  of_sample.add(of_diluent).mul_int(recipe.target.volume).compare(allowed)
+}
+
+// Searches for a pair's sample volume, by halves.
+fn Model.sample_volume(self, from: Well, recipe: Recipe) -> Int fails Skip {
+  (sample, diluent) = (@wells[from], @wells[recipe.diluent])
+  if sample.volume == 0 { fail :empty }
+  with_a_unit_less = product([recipe.target.amount, sample.volume - 1])
+  if product([sample.amount_of(recipe.ingredient), recipe.target.volume]).compare(with_a_unit_less)
+      <= 0 {
+    fail :too_weak
+  }
+
+  var low = 0, high = recipe.volume
+  if versus_target(sample, high, diluent, recipe) <= 0 { low = high }
+  while high - low > 1 {
+    middle = (low + high) / 2
+    if versus_target(sample, middle, diluent, recipe) <= 0 { low = middle } else { high = middle }
+  }
+
+  if low == 0 { fail :too_strong }
+  if low > sample.volume - @formats[from.plate].dead_volume { fail :too_little }
+  low
+}
+
+type Pairing = listed(List<WellPair>) | plates(Int, Int, Lanes, Lanes)
+
+fn Model.pairs(self, pairing: Pairing) -> List<WellPair> fails Problem {
+  match pairing {
+    :listed(pairs) => pairs
+    :plates(from, to, rows, columns) => @copy_moves(from, to, rows, columns, 0).map(move => {
+      :well(destination) = move.to else panic("a copy never uses the waste")
+      WellPair { sample: move.from, destination }
+    })
+  }
+}
+
+// Draws from a scratch model to find the moves, makes them, and then reads the destinations.
+fn Model.normalize(edit self, pairing: Pairing, recipe: Recipe) -> Normalization fails Problem {
+  pairs = @pairs(pairing)
+  if min(recipe.volume, min(recipe.target.amount, recipe.target.volume)) < 1 { fail :bad_target }
+  @check_exists(recipe.diluent)
+  if versus_target(Liquid {}, 0, @wells[recipe.diluent], recipe) >= 0 { fail :diluent_too_strong }
+
+  var scratch = copy self, moves = List<Move>(), lines = List<PairLine>()
+  for pair in pairs {
+    (sample, destination) = (pair.sample, pair.destination)
+    for well in [sample, destination] { @check_exists(well) }
+    sample_volume = scratch.sample_volume(sample, recipe) catch reason {
+      lines.push(PairLine { sample, destination, outcome: :skipped(reason) })
+      continue
+    }
+
+    if @wells[destination].volume > 0 or moves.any(move => move.to == :well(destination)) {
+      fail :destination_not_empty(destination)
+    }
+
+    available = @formats[destination.plate].capacity
+    if recipe.volume > available {
+      fail :overflow(Shortfall { well: destination, wanted: recipe.volume, available })
+    }
+
+    diluent_volume = recipe.volume - sample_volume
+    for (from, volume) in [(recipe.diluent, diluent_volume), (sample, sample_volume)] {
+      _ = scratch.draw(from, volume)
+      moves.push(Move { from, to: :well(destination), volume })
+    }
+
+    ended = @transferred(moves).wells[destination]
+    concentration = Concentration {
+      amount: ended.amount_of(recipe.ingredient),
+      volume: ended.volume,
+    }
+
+    outcome = Mix { sample_volume, diluent_volume, concentration }
+    lines.push(PairLine { sample, destination, outcome: :made(outcome) })
+  }
+
+  self = @transferred(moves)
+  Normalization { step: @steps, lines }
+}
+
+fn preview(stack: Stack, pairing: Pairing, recipe: Recipe) -> List<PairLine> fails Problem {
+  match pairing {
+    :listed(pairs) => stack.preview_normalize(pairs, recipe)
+    :plates(from, to, rows, columns) =>
+      stack.preview_normalize_plate(from, to, rows, columns, recipe)
+  }
+}
+
+fn normalize(edit stack: Stack, pairing: Pairing, recipe: Recipe) -> Normalization fails Problem {
+  match pairing {
+    :listed(pairs) => stack.normalize(pairs, recipe)
+    :plates(from, to, rows, columns) => stack.normalize_plate(from, to, rows, columns, recipe)
+  }
+}
+
+// Compares a preview and then the call with the model. Returns a word for each thing that happened.
+fn Bench.compare_normalization(edit self, pairing: Pairing, recipe: Recipe) -> List<Text> {
+  expected = @model.normalize(pairing, recipe) catch problem {
+    expect preview(@stack, pairing, recipe) fails problem
+    expect normalize(edit @stack, pairing, recipe) fails problem
+    expect_same(@stack, @model)
+    return [
+      match problem {
+        :overdraw(_) => "overdraw"
+        :overflow(_) => "overflow"
+        :diluent_too_strong => "diluent_too_strong"
+        :destination_not_empty(_) => "destination_not_empty"
+        :no_such_well(_) => "no_such_well"
+        :bad_target => "bad_target"
+        else => "plates"
+      },
+    ]
+  }
+
+  expect preview(@stack, pairing, recipe) == expected.lines
+  expect normalize(edit @stack, pairing, recipe) == expected
+  expect_same(@stack, @model)
+  expected.lines.map(line => match line.outcome {
+    :skipped(reason) => "{reason.name}"
+    :made(mix) => if mix.diluent_volume == 0 { "neat" } else { "diluted" }
+  })
+}
+
+// This is nearly always a well that exists, and often one that's wet or dry as asked.
+fn Model.likely_well(self, edit rng: random.Rng, is_wet: Bool) -> Well {
+  fitting = all_wells().filter(well => (@wells[well].volume > 0) == is_wet)
+  if rng.below(8) > 0 and rng.choice(fitting) is some(well) { return well }
+  named_wells[rng.below(20)]
+}
+
+fn Model.likely_pairing(self, edit rng: random.Rng) -> Pairing {
+  if rng.below(3) == 0 {
+    return :plates(rng.below(5), rng.below(4), likely_lanes(edit rng), likely_lanes(edit rng))
+  }
+
+  :listed(List.filled_by(rng.below(5), _ => WellPair {
+    sample: @likely_well(edit rng, true),
+    destination: @likely_well(edit rng, false),
+  }))
+}
+
+// Each round refills the trough and some other wells, normalizes, and may then start afresh.
+fn normalize_at_random(seed: u64, scale: Int, rounds: Int) -> Set<Text> {
+  var bench = Bench(scale), rng = random.new(seed), happened = Set<Text>()
+  trough = named_wells[0]
+  for _ in 0..rounds {
+    buffer = [rng.below(3 * scale), 0, 0, rng.below(9 * scale), 0, 0]
+    bench.compare(:fill(trough, Liquid { volume: rng.between(1, 20 * scale), amounts: buffer }))
+    for _ in 0..2 {
+      stock = [rng.below(30 * scale), 0, 5, 0, 0, rng.below(scale)]
+      liquid = Liquid { volume: rng.between(1, 9 * scale), amounts: stock }
+      bench.compare(:fill(named_wells[rng.between(1, 15)], liquid))
+    }
+
+    recipe = Recipe {
+      diluent: if rng.below(4) > 0 { trough } else { named_wells[rng.below(20)] },
+      ingredient: ingredients[if rng.below(8) > 0 { 0 } else { 3 }],
+      target: Concentration { amount: rng.below(12 * scale), volume: rng.between(1, 6 * scale) },
+      volume: rng.below(14 * scale),
+    }
+
+    happened.extend(bench.compare_normalization(bench.model.likely_pairing(edit rng), recipe))
+    if rng.below(4) == 0 { bench = Bench(scale) }
+  }
+
+  happened
+}
+
+test "normalizations agree with the model, at any scale" (seed: u64) {
+  set_time_limit(120s)
+  _ = normalize_at_random(seed, each(1, 1_000_000, 1 << 49), 20)
+}
+
+test "generated normalizations reach every kind of line and refusal" {
+  expect normalize_at_random(1, 1, 500).keys().sorted() == [
+    "bad_target", "destination_not_empty", "diluent_too_strong", "diluted", "empty", "neat",
+    "no_such_well", "overdraw", "overflow", "plates", "too_little", "too_strong", "too_weak",
+  ]
 }
