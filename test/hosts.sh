@@ -32,6 +32,7 @@ refuses 'stack.transfer(a1, a2, N)' 'part * 100'
 refuses 'stack.transfer(a1, a2, N)' 40.0
 refuses 'stack.transfer_column({0, 0}, {0, 1}, Lanes::all(), N)' 2.5f
 refuses 'stack.copy_plate(0, 1, Lanes::all(), Lanes::all(), N)' 0.5
+refuses 'stack.normalize({{a1, a2}}, a1, 1, {10, 1}, N)' 100.0
 refuses 'stack.concentration(a1, N)' 1.5
 refuses 'Lanes::only(N)' 0.5
 

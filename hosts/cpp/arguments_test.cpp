@@ -78,6 +78,10 @@ static_assert(has_sound_arguments(&Stack::transfer));
 static_assert(has_sound_arguments(&Stack::transfer_all));
 static_assert(has_sound_arguments(&Stack::transfer_column));
 static_assert(has_sound_arguments(&Stack::copy_plate));
+static_assert(has_sound_arguments(&Stack::normalize));
+static_assert(has_sound_arguments(&Stack::preview_normalize));
+static_assert(has_sound_arguments(&Stack::normalize_plate));
+static_assert(has_sound_arguments(&Stack::preview_normalize_plate));
 static_assert(has_sound_arguments(&Stack::contents));
 static_assert(has_sound_arguments(&Stack::concentration));
 static_assert(has_sound_arguments(&Stack::diluent_needed));
@@ -90,5 +94,9 @@ static_assert(std::is_constructible_v<Place, int, int, int>);
 static_assert(!std::is_constructible_v<Place, double, int, int>);
 static_assert(!std::is_constructible_v<Place, int, double, int>);
 static_assert(!std::is_constructible_v<Place, int, int, double>);
+
+// A pair needs both of its wells.
+static_assert(can_build<WellPair, Well, Well>(0));
+static_assert(!can_build<WellPair, Well>(0) && !can_build<WellPair, int, int, int>(0));
 
 }  // namespace

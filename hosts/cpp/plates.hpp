@@ -23,6 +23,7 @@ using Well = plates_Well;        // {plate, row, column}, all counted from 0
 using Portion = plates_Portion;  // {ingredient, amount}
 using Column = plates_Column;    // {plate, column}
 using Concentration = plates_Concentration;  // {amount, volume}
+using Mix = plates_Mix;  // {sample_volume, diluent_volume, concentration}
 
 namespace detail {
 
@@ -106,6 +107,31 @@ struct Addition {
   std::vector<Portion> portions;
 };
 
+// Without a constructor, braces that left out the destination would send the sample to {0, 0, 0}.
+struct WellPair : plates_WellPair {
+  WellPair(Well sample, Well destination) : plates_WellPair{sample, destination} {}
+};
+
+enum class Skip {
+  empty = plates_Skip_empty,
+  too_weak = plates_Skip_too_weak,
+  too_strong = plates_Skip_too_strong,
+  too_little = plates_Skip_too_little,
+};
+
+// Just one of `skipped` and `made` has a value.
+struct PairLine {
+  Well sample;
+  Well destination;
+  std::optional<Skip> skipped;
+  std::optional<Mix> made;
+};
+
+struct Normalization {
+  int64_t step;
+  std::vector<PairLine> lines;
+};
+
 namespace detail {
 
 // Frees a value that the library made, even if copying it throws.
@@ -119,6 +145,22 @@ struct Owned {
 template <class List>
 auto to_vector(const List &list) {
   return std::vector(list.data, list.data + list.size);
+}
+
+// Copies a list of lines, and frees it.
+inline std::vector<PairLine> take_lines(plates_PairLineList list) {
+  Owned<plates_PairLineList> found{list, plates_drop_PairLineList};
+  std::vector<PairLine> lines;
+  lines.reserve(list.size);
+  for (size_t at = 0; at < list.size; at++) {
+    const auto &[sample, destination, outcome] = list.data[at];
+    if (outcome.kind == plates_Outcome_made) {
+      lines.push_back({sample, destination, std::nullopt, outcome.made});
+    } else {
+      lines.push_back({sample, destination, Skip(outcome.skipped), std::nullopt});
+    }
+  }
+  return lines;
 }
 
 inline std::string describe(const plates_Problem &problem) {
@@ -169,6 +211,38 @@ class Stack {
 
   int64_t copy_plate(Whole from, Whole to, Lanes rows, Lanes columns, Whole volume) {
     return checked(plates_Stack_copy_plate(&stack_, from, to, &rows, &columns, volume)).ok;
+  }
+
+  Normalization normalize(const std::vector<WellPair> &pairs, Well diluent, Whole ingredient,
+                          Concentration target, Whole volume) {
+    std::vector<plates_WellPair> plain(pairs.begin(), pairs.end());
+    plates_Recipe recipe{diluent, ingredient, target, volume};
+    auto done = checked(plates_Stack_normalize(&stack_, {plain.data(), plain.size()}, &recipe)).ok;
+    return {done.step, detail::take_lines(done.lines)};
+  }
+
+  std::vector<PairLine> preview_normalize(const std::vector<WellPair> &pairs, Well diluent,
+                                          Whole ingredient, Concentration target,
+                                          Whole volume) const {
+    std::vector<plates_WellPair> plain(pairs.begin(), pairs.end());
+    plates_Recipe recipe{diluent, ingredient, target, volume};
+    auto lines = plates_Stack_preview_normalize(&stack_, {plain.data(), plain.size()}, &recipe);
+    return detail::take_lines(checked(lines).ok);
+  }
+
+  Normalization normalize_plate(Whole from, Whole to, Lanes rows, Lanes columns, Well diluent,
+                                Whole ingredient, Concentration target, Whole volume) {
+    plates_Recipe recipe{diluent, ingredient, target, volume};
+    auto done = checked(plates_Stack_normalize_plate(&stack_, from, to, &rows, &columns, &recipe)).ok;
+    return {done.step, detail::take_lines(done.lines)};
+  }
+
+  std::vector<PairLine> preview_normalize_plate(Whole from, Whole to, Lanes rows, Lanes columns,
+                                                Well diluent, Whole ingredient,
+                                                Concentration target, Whole volume) const {
+    plates_Recipe recipe{diluent, ingredient, target, volume};
+    auto lines = plates_Stack_preview_normalize_plate(&stack_, from, to, &rows, &columns, &recipe);
+    return detail::take_lines(checked(lines).ok);
   }
 
   Contents contents(Place place) const {

@@ -236,6 +236,108 @@ void any_whole_number_type_is_a_volume() {
   EXPECT(stack.contents(a2).volume == 63);
 }
 
+constexpr Well trough{2, 0, 0};
+
+// Returns a plate for samples, one of 384 wells for destinations, and a trough of plain diluent.
+Stack normalizing_stack() {
+  Stack stack;
+  for (Format format : {plate_96, Format{16, 24, 100, 5}, Format{1, 1, 10'000, 100}}) {
+    stack.add_plate(format);
+  }
+  stack.fill(trough, 1000);
+  return stack;
+}
+
+bool is_at(Well well, Well other) {
+  return well.plate == other.plate && well.row == other.row && well.column == other.column;
+}
+
+bool is_made(const PairLine &line, int64_t sample, int64_t diluent, int64_t amount) {
+  return line.made && !line.skipped && line.made->sample_volume == sample &&
+         line.made->diluent_volume == diluent && line.made->concentration.amount == amount &&
+         line.made->concentration.volume == sample + diluent;
+}
+
+void a_plate_is_normalized_as_its_preview_says() {
+  Stack stack = normalizing_stack();
+  stack.fill({0, 0, 0}, 100, {{salt, 3000}});
+  stack.fill({0, 1, 0}, 150, {{salt, 1490}});
+  stack.fill({0, 2, 0}, 100, {{salt, 100'100}});
+  stack.fill({0, 3, 0}, 59, {{salt, 1180}});
+
+  Lanes rows = Lanes::only(0), columns = Lanes::only(1);
+  auto previewed = stack.preview_normalize_plate(0, 1, rows, columns, trough, salt, {10, 1}, 100);
+  Normalization done = stack.normalize_plate(0, 1, rows, columns, trough, salt, {10, 1}, 100);
+  EXPECT(done.step == 6 && stack.contents(trough).volume == 933);
+  for (const std::vector<PairLine> &lines : {previewed, done.lines}) {
+    EXPECT(lines.size() == 96 && is_made(lines[0], 33, 67, 990) && !lines[1].made);
+    EXPECT(lines[1].skipped == Skip::too_weak && lines[2].skipped == Skip::too_strong);
+    EXPECT(lines[3].skipped == Skip::too_little && lines[95].skipped == Skip::empty);
+    EXPECT(is_at(lines[0].sample, a1) && is_at(lines[0].destination, {1, 0, 1}));
+    EXPECT(is_at(lines[9].sample, {0, 1, 1}) && is_at(lines[9].destination, {1, 2, 3}));
+  }
+}
+
+void a_list_of_pairs_is_passed_on_whole_and_in_order() {
+  Stack stack = normalizing_stack();
+  stack.fill(a1, 80, {{salt, 1600}});
+  std::vector<WellPair> pairs{{a1, {1, 5, 6}}, {{0, 0, 0}, {1, 0, 0}}, {a2, a3}};
+
+  auto previewed = stack.preview_normalize(pairs, trough, salt, {10, 1}, 100);
+  Normalization done = stack.normalize(pairs, trough, salt, {10, 1}, 100);
+  EXPECT(done.step == 3 && stack.concentration({1, 5, 6}, salt).amount == 1000);
+  for (const std::vector<PairLine> &lines : {previewed, done.lines}) {
+    EXPECT(lines.size() == 3 && is_made(lines[0], 50, 50, 1000));
+    EXPECT(lines[1].skipped == Skip::too_little && lines[2].skipped == Skip::empty);
+  }
+
+  EXPECT(stack.preview_normalize({}, trough, salt, {10, 1}, 100).empty());
+  EXPECT(stack.normalize({}, trough, salt, {10, 1}, 100).step == 4);
+}
+
+void a_normalization_says_why_it_is_refused() {
+  Stack stack = normalizing_stack();
+  stack.fill(a1, 100, {{dye, 2000}});
+  Refused refused = refusal([&] { stack.normalize({{a1, a2}, {a1, a2}}, trough, dye, {10, 1}, 20); });
+  EXPECT(refused.problem.kind == plates_Problem_destination_not_empty);
+  EXPECT(is_at(refused.problem.destination_not_empty, a2));
+  EXPECT_REFUSED(stack.preview_normalize({{a1, a2}}, a1, dye, {20, 1}, 20), diluent_too_strong);
+  EXPECT_REFUSED(stack.preview_normalize({}, trough, dye, {10, 1}, least), bad_target);
+  EXPECT_REFUSED(stack.normalize({}, trough, dye, {10, 1}, least), bad_target);
+
+  Lanes all = Lanes::all();
+  int64_t huge = int64_t{1} << 32;
+  for (int64_t from : {int64_t{0}, huge}) {
+    int64_t to = huge - from;
+    EXPECT_REFUSED(stack.normalize_plate(from, to, all, all, trough, dye, {10, 1}, 20), no_such_plate);
+    EXPECT_REFUSED(stack.preview_normalize_plate(from, to, all, all, trough, dye, {10, 1}, 20),
+                   no_such_plate);
+  }
+}
+
+void each_form_of_normalization_keeps_all_64_bits() {
+  constexpr int64_t e18 = 1'000'000'000'000'000'000, volume = 3 * e18;
+  constexpr Concentration target{e18, 2 * e18};
+  Well sample{0, 0, 0}, destination{1, 0, 0};
+  Lanes all = Lanes::all();
+  auto filled = [&] {
+    Stack stack;
+    for (int n = 0; n < 3; n++) stack.add_plate({1, 1, most, 0});
+    stack.fill(sample, 4 * e18, {{least, 4 * e18 + 1}});
+    stack.fill(trough, 4 * e18, {{least, e18}});
+    return stack;
+  };
+
+  for (const std::vector<PairLine> &lines : {
+           filled().normalize({{sample, destination}}, trough, least, target, volume).lines,
+           filled().preview_normalize({{sample, destination}}, trough, least, target, volume),
+           filled().normalize_plate(0, 1, all, all, trough, least, target, volume).lines,
+           filled().preview_normalize_plate(0, 1, all, all, trough, least, target, volume),
+       }) {
+    EXPECT(is_made(lines.at(0), e18 - 1, 2 * e18 + 1, 1'499'999'999'999'999'999));
+  }
+}
+
 // Each of these has a result type of its own, and the header reads them all with one constant.
 void every_reading_can_be_refused() {
   Stack stack = dyed_plate();
@@ -260,6 +362,7 @@ void several_threads_can_read_at_once() {
     readers.emplace_back([&stack] {
       for (int n = 0; n < 1000; n++) {
         EXPECT(stack.contents(a2).portions.at(0).amount == 400 && stack.history_of(a2).size() == 2);
+        EXPECT(is_made(stack.preview_normalize({{a1, a3}}, a3, dye, {10, 1}, 20).at(0), 20, 0, 200));
       }
     });
   }
@@ -285,6 +388,10 @@ int main() {
   a_huge_number_is_not_taken_for_a_small_one();
   a_volume_that_the_caller_rounds_is_moved();
   any_whole_number_type_is_a_volume();
+  a_plate_is_normalized_as_its_preview_says();
+  a_list_of_pairs_is_passed_on_whole_and_in_order();
+  a_normalization_says_why_it_is_refused();
+  each_form_of_normalization_keeps_all_64_bits();
   every_reading_can_be_refused();
   a_stack_can_be_moved();
   several_threads_can_read_at_once();
