@@ -1,6 +1,6 @@
 // A small planner. It makes a twofold dilution series of a dye, copies that to a 384-well plate, and
-// asks what ended up where. Volumes are in nanoliters and amounts in femtomoles, so a concentration
-// is in micromoles per liter.
+// asks what ended up where. Then it normalizes the series. Volumes are in nanoliters and amounts in
+// femtomoles, so a concentration is in micromoles per liter.
 #include <iostream>
 #include <string>
 
@@ -12,8 +12,18 @@ constexpr int64_t dye = 1;
 constexpr int64_t microliters = 1'000;
 
 static std::string name(Well well) {
-  static const std::string plate_names[] = {"trough", "series", "assay"};
+  static const std::string plate_names[] = {"trough", "series", "assay", "normalized"};
   return plate_names[well.plate] + " " + char('A' + well.row) + std::to_string(well.column + 1);
+}
+
+static const char *reason(Skip skip) {
+  switch (skip) {
+    case Skip::empty: return "empty";
+    case Skip::too_weak: return "too weak";
+    case Skip::too_strong: return "too strong";
+    case Skip::too_little: return "too little";
+  }
+  return "";
 }
 
 int main() {
@@ -58,5 +68,22 @@ int main() {
     stack.copy_plate(series, assay, Lanes::all(), Lanes::all(), 20 * microliters);
   } catch (const Refused &refused) {
     std::cout << "A second copy is refused: " << refused.what() << "\n";
+  }
+
+  // What's left of the series is brought to 25 uL at 6 uM, with buffer from the trough.
+  int64_t normalized = stack.add_plate({8, 12, 300 * microliters, 10 * microliters});
+  Normalization done = stack.normalize_plate(series, normalized, Lanes::all(), Lanes::all(),
+                                             {trough, 0, 1}, dye, {6, 1}, 25 * microliters);
+  std::cout << "Step " << done.step << " normalizes the series. Its first row begins:\n";
+  for (const PairLine &line : done.lines) {
+    if (line.sample.row > 0 || line.sample.column > 5) continue;
+    std::cout << "  " << name(line.sample) << " to " << name(line.destination) << ": ";
+    if (line.made) {
+      Concentration found = line.made->concentration;
+      std::cout << line.made->sample_volume << " nL and " << line.made->diluent_volume
+                << " nL of buffer, at " << double(found.amount) / found.volume << " uM\n";
+    } else {
+      std::cout << "skipped as " << reason(*line.skipped) << "\n";
+    }
   }
 }

@@ -16,3 +16,10 @@ Its history:
   step 26: 20000 nL from series B2 to assay C3
 To reach 15 uM, add 46667 nL
 A second copy is refused: plate 1, row 0, column 0 has 10000 within reach, not 20000
+Step 27 normalizes the series. Its first row begins:
+  series A1 to normalized A1: 1500 nL and 23500 nL of buffer, at 6 uM
+  series A2 to normalized A2: 3000 nL and 22000 nL of buffer, at 6 uM
+  series A3 to normalized A3: 6000 nL and 19000 nL of buffer, at 6 uM
+  series A4 to normalized A4: skipped as too little
+  series A5 to normalized A5: skipped as too little
+  series A6 to normalized A6: skipped as too weak

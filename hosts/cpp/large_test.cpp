@@ -1,5 +1,5 @@
-// Runs a campaign of about a million moves through the built library, and a copy to the largest
-// plate. It prints how long each part took.
+// Runs a campaign of about a million moves through the built library, and a copy and a
+// normalization to the largest plate. It prints how long each part took.
 #include <cassert>
 #include <chrono>
 #include <cstdio>
@@ -84,8 +84,32 @@ static void largest_plate() {
   assert(last.volume == 2 && last.portions.size() == 1 && last.portions[0].amount == 6);
 }
 
+// Every well of the largest plate is made, from a stock and a buffer that both have the ingredient.
+static void largest_normalization() {
+  constexpr int64_t wells = 1024 * 1024;
+  Stack stack;
+  int64_t stock = stack.add_plate({1, 1, wells, 0}), trough = stack.add_plate({1, 1, 8 * wells, 0});
+  int64_t plate = stack.add_plate({1024, 1024, 10, 0});
+  Well buffer{trough, 0, 0};
+  stack.fill({stock, 0, 0}, wells, {{1, 100 * wells}});
+  stack.fill(buffer, 8 * wells, {{1, 80 * wells}});
+
+  Lanes all = Lanes::all();
+  timed("a preview of the largest normalization", [&] {
+    auto lines = stack.preview_normalize_plate(stock, plate, all, all, buffer, 1, {20, 1}, 9);
+    assert(lines.size() == wells && lines.back().made.value().concentration.amount == 180);
+  });
+
+  timed("the largest normalization",
+        [&] { stack.normalize_plate(stock, plate, all, all, buffer, 1, {20, 1}, 9); });
+
+  Concentration last = stack.concentration({plate, 1023, 1023}, 1);
+  assert(last.amount == 180 && last.volume == 9 && stack.contents(buffer).volume == 0);
+}
+
 int main() {
   many_plates();
   deep_history();
   largest_plate();
+  largest_normalization();
 }
