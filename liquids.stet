@@ -1,7 +1,7 @@
 // The liquid that's in each place. This knows nothing of the wells' limits.
 
 import ./layout { Place }
-import ./mixture { Ingredient, Mixture, is_fair_share }
+import ./mixture { Ingredient, Mixture, is_fair_share, rounded_share }
 
 // A place takes no memory until it's used, so a plate of any size is free to add.
 pub type Liquids { held: Map<Place, Mixture> }
@@ -86,6 +86,11 @@ pub fn Liquids.draw(edit self, from: Place, volume: Int) -> Mixture {
       volume,
       (old self).volume(from),
     )
+  }
+
+  claim every ingredient: Ingredient {
+    result.amount(ingredient)
+      == rounded_share((old self).amount(from, ingredient), volume, (old self).volume(from))
   }
 
   @held.get_or_insert(from, Mixture.empty()).draw(volume)

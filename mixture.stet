@@ -87,10 +87,23 @@ pub spec fn is_fair_share(share: Int, amount: Int, part: Int, whole: Int) -> Boo
   -whole <= 2 * (share * whole - amount * part) <= whole
 }
 
+// The fraction `part / whole` of `amount`, to the nearest whole unit, or the even one of a tie.
+pub spec fn rounded_share(amount: Int, part: Int, whole: Int) -> Int {
+  opaque
+
+  claim if part == 0 { result == 0 }
+
+  if whole <= 0 { return 0 }
+  below = amount * part / whole
+  twice_over = 2 * (amount * part - below * whole)
+  if twice_over > whole or (twice_over == whole and below % 2 == 1) { below + 1 } else { below }
+}
+
 // Ties go to the even number, so that a long series of halvings doesn't drift one way.
 pub fn share_of(amount: Int, part: Int, whole: Int) -> Int {
   require amount >= 0, 0 < part <= whole
   claim is_fair_share(result, amount, part, whole)
+  claim result == rounded_share(amount, part, whole)
   claim 0 <= result <= amount
   claim if part == whole { result == amount }
 
@@ -107,6 +120,10 @@ pub fn Mixture.draw(edit self, volume: Int) -> Mixture {
 
   claim every ingredient: Ingredient {
     is_fair_share(result.amount(ingredient), (old self).amount(ingredient), volume, old @volume)
+  }
+
+  claim every ingredient: Ingredient {
+    result.amount(ingredient) == rounded_share((old self).amount(ingredient), volume, old @volume)
   }
 
   if volume == 0 { return Mixture {} }
