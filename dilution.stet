@@ -52,6 +52,26 @@ pub spec fn mixes_within(
   )
 }
 
+// Tries each volume of the sample from `limit` down, and stops at the first that would do, or at 0.
+pub spec fn most_within(
+  sample: Concentration,
+  limit: Int,
+  diluent: Concentration,
+  volume: Int,
+  target: Concentration,
+) -> Int {
+  opaque
+
+  decreases limit
+  claim 0 <= result <= max(limit, 0)
+  claim if result > 0 { mixes_within(sample, result, diluent, volume, target) }
+  claim every more in result + 1..=limit { not mixes_within(sample, more, diluent, volume, target) }
+
+  if limit <= 0 { return 0 }
+  if mixes_within(sample, limit, diluent, volume, target) { return limit }
+  most_within(sample, limit - 1, diluent, volume, target)
+}
+
 // Returns the most of `sample`, up to `volume`, that's no stronger than the target once it's made
 // up to that volume with `diluent`. That's 0 if even one unit of it is too much.
 pub fn sample_volume_for(
@@ -63,11 +83,7 @@ pub fn sample_volume_for(
   proved require sample.amount >= 0 and sample.volume > 0
   proved require diluent.amount >= 0 and diluent.volume > 0
   proved require target.is_valid_target() and volume > 0
-  claim 0 <= result <= volume
-  claim if result > 0 { mixes_within(sample, result, diluent, volume, target) }
-  claim every more in result + 1..=volume {
-    not mixes_within(sample, more, diluent, volume, target)
-  }
+  claim result == most_within(sample, volume, diluent, volume, target)
 
   // A sample is never its own diluent.
   claim if sample == diluent { result == 0 or result == volume }
@@ -80,8 +96,8 @@ pub fn sample_volume_for(
   // This is volume * (target - diluent) / (sample - diluent). Its numerator can take 252 bits and
   // its denominator 189, so it's divided in two steps, which rounds down just as one would.
   proof some_diluent_is_needed(sample, diluent, volume, target)
-  scaled =
-    (i128(volume) * sample.volume).mul_div(headroom, lead_over(sample, diluent), :floor) else never
+  scaled = (i128(volume) * sample.volume).mul_div(headroom, lead_over(sample, diluent), :floor)
+    else panic("the quotient is less than volume * target.volume, which fits")
   proof the_quotient_is_the_most(sample, diluent, volume, target, scaled)
   Int(scaled / target.volume)
 }

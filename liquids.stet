@@ -35,6 +35,17 @@ pub proof fn no_place_exceeds_the_total(liquids: Liquids, place: Place) {
   }
 }
 
+pub proof fn no_two_places_exceed_the_total(
+  liquids: Liquids,
+  a: Place,
+  b: Place,
+  ingredient: Ingredient,
+) {
+  require a != b
+  claim liquids.amount(a, ingredient) + liquids.amount(b, ingredient)
+    <= liquids.total_amount(ingredient)
+}
+
 pub fn Liquids.pour(edit self, to: Place, liquid: Mixture) {
   proved require @total_volume() + liquid.volume <= Int.max_value()
   proved require every ingredient: Ingredient {

@@ -92,6 +92,9 @@ pub spec fn rounded_share(amount: Int, part: Int, whole: Int) -> Int {
   opaque
 
   claim if part == 0 { result == 0 }
+  claim if amount >= 0 and 0 <= part <= whole {
+    0 <= result <= amount and is_fair_share(result, amount, part, whole)
+  }
 
   if whole <= 0 { return 0 }
   below = amount * part / whole

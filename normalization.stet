@@ -1,11 +1,15 @@
 // Works out how to bring samples to one strength and one volume, before any liquid moves.
 
-import ./dilution { Concentration, is_already_weaker, is_weaker, sample_volume_for }
-import ./forecast { Forecast }
-import ./layout { Format, Move, Well }
+part normalization_rules
+
+import ./dilution {
+  Concentration, is_already_weaker, is_weaker, is_within, most_within, sample_volume_for,
+}
+import ./forecast { Forecast, after_draw, held_in }
+import ./layout { Format, Move, Well, format_at }
 import ./limits { format_of, reachable }
-import ./liquids { Liquids }
-import ./mixture { Ingredient }
+import ./liquids { Liquids, no_two_places_exceed_the_total }
+import ./mixture { Ingredient, rounded_share }
 import ./patterns { Lanes, plate_moves }
 import ./problem { Problem, Shortfall }
 
@@ -33,12 +37,20 @@ fn as_diluent(held: Concentration) -> Concentration {
 // Returns a pair's sample volume, or fails with the reason to skip it.
 fn measure(sample: Concentration, within_reach: Int, diluent: Concentration, recipe: Recipe) -> Int
     fails Skip {
+  proved require min(sample.amount, sample.volume) >= 0 and min(diluent.amount, diluent.volume) >= 0
+  proved require recipe.target.is_valid_target() and recipe.volume > 0
+
   if sample.volume == 0 { fail :empty }
   if is_already_weaker(sample, recipe.target) { fail :too_weak }
   volume = sample_volume_for(sample, as_diluent(diluent), recipe.target, recipe.volume)
   if volume == 0 { fail :too_strong }
   if volume > within_reach { fail :too_little }
   volume
+}
+
+spec fn Job.is_tracked_by(self, forecast: Forecast, filled: Set<Well>, lines: [PairLine]) -> Bool {
+  (every well: Well { forecast.left_in(@liquids, well) == @left_in(well, lines) })
+    and every well: Well { filled.has(well) == fills(lines, well) }
 }
 
 // Works one pair. `forecast` and `filled` have what the earlier pairs drew and filled.
@@ -49,7 +61,23 @@ fn work_pair(
   recipe: Recipe,
   edit forecast: Forecast,
   edit filled: Set<Well>,
-) -> Outcome fails Problem {
+  earlier: ProofOnly<List<PairLine>>,
+) -> PairLine fails Problem {
+  spec job = Job { formats, liquids, recipe }
+  proved require every format in formats { format.is_valid() }
+  proved require liquids.total_amount(recipe.ingredient) <= Int.max_value()
+  proved require job.recipe_problem() is none and job.is_tracked_by(forecast, filled, earlier)
+  claim if fails problem {
+    job.pair_problem(pair.sample, pair.destination, earlier) == problem
+  }
+
+  claim if succeeds {
+    result.sample == pair.sample
+      and result.destination == pair.destination
+      and job.is_right(result, earlier)
+      and job.is_tracked_by(forecast, filled, earlier + [result])
+  }
+
   sample = forecast.left_in(liquids, pair.sample)
   diluent = forecast.left_in(liquids, recipe.diluent)
   sample_in_reach = reachable(format_of(formats, pair.sample), sample.volume)
@@ -58,7 +86,7 @@ fn work_pair(
   capacity = format_of(formats, well).capacity
 
   sample_volume = measure(sample, sample_in_reach, diluent, recipe) catch reason {
-    return :skipped(reason)
+    return PairLine { sample: pair.sample, destination: well, outcome: :skipped(reason) }
   }
 
   if liquids.volume(:well(well)) > 0 or filled.has(well) { fail :destination_not_empty(well) }
@@ -78,8 +106,18 @@ fn work_pair(
   filled.add(well)
   from_diluent = forecast.draw(liquids, recipe.diluent, diluent_volume)
   from_sample = forecast.draw(liquids, pair.sample, sample_volume)
+  if pair.sample != recipe.diluent {
+    proof no_two_places_exceed_the_total(
+      liquids,
+      :well(pair.sample),
+      :well(recipe.diluent),
+      recipe.ingredient,
+    )
+  }
+
   concentration = Concentration { amount: from_diluent + from_sample, volume: recipe.volume }
-  :made(Mix { sample_volume, diluent_volume, concentration })
+  mix = Mix { sample_volume, diluent_volume, concentration }
+  PairLine { sample: pair.sample, destination: well, outcome: :made(mix) }
 }
 
 // Returns a line for each pair, in order, or fails with the first reason to refuse them all.
@@ -89,6 +127,12 @@ pub fn plan(
   pairs: [WellPair],
   recipe: Recipe,
 ) -> List<PairLine> fails Problem {
+  spec job = Job { formats, liquids, recipe }
+  proved require every format in formats { format.is_valid() }
+  proved require liquids.total_amount(recipe.ingredient) <= Int.max_value()
+  claim if succeeds { job.has_lines(pairs, result) }
+  claim if fails problem { job.has_refusal(pairs, problem) }
+
   if not recipe.target.is_valid_target() or recipe.volume < 1 { fail :bad_target }
   _ = format_of(formats, recipe.diluent)
 
@@ -96,9 +140,12 @@ pub fn plan(
   diluent = as_diluent(forecast.left_in(liquids, recipe.diluent))
   if not is_weaker(diluent, recipe.target) { fail :diluent_too_strong }
 
-  for pair in pairs {
-    outcome = work_pair(formats, liquids, pair, recipe, edit forecast, edit filled)
-    lines.push(PairLine { sample: pair.sample, destination: pair.destination, outcome })
+  for at, pair in pairs {
+    invariant job.has_lines(pairs[..at], lines) and job.is_tracked_by(forecast, filled, lines)
+
+    lines.push(
+      work_pair(formats, liquids, pair, recipe, edit forecast, edit filled, proof_only(lines))
+    )
   }
 
   lines
@@ -124,6 +171,8 @@ pub fn plate_pairs(
   rows: Lanes,
   columns: Lanes,
 ) -> List<WellPair> fails Problem {
+  proved require every format in formats { format.is_valid() }
+
   plate_moves(formats, from, to, rows, columns, 0).map(move => {
     :well(destination) = move.to else panic("a copy never uses the waste")
     WellPair { sample: move.from, destination }

@@ -13,7 +13,7 @@ import ./layout { Format, Move, Place, Well, added_to, drawn_from, format_at }
 import ./limits { check_transfer, format_of, is_allowed }
 import ./liquids { Liquids }
 import ./mixture { Ingredient, Mixture, Portion, are_tidy, is_possible_liquid, listed }
-import ./normalization { PairLine, Recipe, WellPair, moves_for, plan, plate_pairs }
+import ./normalization { Job, PairLine, Recipe, WellPair, moves_for, plan, plate_pairs }
 import ./patterns {
   Column, Lanes, are_column_moves, are_plate_moves, column_moves, plate_moves, plates_line_up,
   rows_line_up,
@@ -310,6 +310,10 @@ export fn Stack.normalize(edit self, pairs: [WellPair], recipe: Recipe) -> Norma
 // Returns the lines or the refusal that `normalize` would give, and changes nothing.
 export fn Stack.preview_normalize(self, pairs: [WellPair], recipe: Recipe) -> List<PairLine>
     fails Problem {
+  spec job = Job { formats: @formats, liquids: @liquids, recipe }
+  claim if succeeds { job.has_lines(pairs, result) }
+  claim if fails problem { job.has_refusal(pairs, problem) }
+
   plan(@formats, @liquids, pairs, recipe)
 }
 
