@@ -1,13 +1,13 @@
 // Works out how to bring samples to one strength and one volume, before any liquid moves.
 
-part normalization_rules
+part normalization_rules, proofs/normalization
 
 import ./dilution {
   Concentration, is_already_weaker, is_weaker, is_within, most_within, sample_volume_for,
 }
 import ./forecast { Forecast, after_draw, held_in }
-import ./layout { Format, Move, Well, format_at }
-import ./limits { format_of, reachable }
+import ./layout { Format, Move, Place, Well, added_to, drawn_from, format_at }
+import ./limits { format_of, is_allowed, reachable }
 import ./liquids { Liquids, no_two_places_exceed_the_total }
 import ./mixture { Ingredient, rounded_share }
 import ./patterns { Lanes, plate_moves }
@@ -153,8 +153,12 @@ pub fn plan(
 
 // Lists a move of diluent and then a move of sample, for each pair that's made.
 pub fn moves_for(lines: [PairLine], diluent: Well) -> List<Move> {
+  claim result == moves_of(lines, diluent)
+
   var moves = List<Move>()
-  for line in lines {
+  for at, line in lines {
+    invariant moves == moves_of(lines[..at], diluent)
+
     :made(mix) = line.outcome else continue
     moves.push(Move { from: diluent, to: :well(line.destination), volume: mix.diluent_volume })
     moves.push(Move { from: line.sample, to: :well(line.destination), volume: mix.sample_volume })

@@ -131,3 +131,14 @@ pub spec fn Job.has_refusal(self, pairs: [WellPair], problem: Problem) -> Bool {
       and @pair_problem(pair.sample, pair.destination, earlier) == problem
   }
 }
+
+// A move of diluent and then a move of sample, for each pair that's made.
+pub spec fn moves_of(lines: [PairLine], diluent: Well) -> [Move] {
+  last = lines.last() else return []
+  earlier = moves_of(lines[..lines.size - 1], diluent)
+  :made(mix) = last.outcome else return earlier
+  earlier + [
+    Move { from: diluent, to: :well(last.destination), volume: mix.diluent_volume },
+    Move { from: last.sample, to: :well(last.destination), volume: mix.sample_volume },
+  ]
+}

@@ -13,7 +13,9 @@ import ./layout { Format, Move, Place, Well, added_to, drawn_from, format_at }
 import ./limits { check_transfer, format_of, is_allowed }
 import ./liquids { Liquids }
 import ./mixture { Ingredient, Mixture, Portion, are_tidy, is_possible_liquid, listed }
-import ./normalization { Job, PairLine, Recipe, WellPair, moves_for, plan, plate_pairs }
+import ./normalization {
+  Job, PairLine, Recipe, WellPair, moves_for, plan, plate_pairs, moves_of, right_lines_are_allowed,
+}
 import ./patterns {
   Column, Lanes, are_column_moves, are_plate_moves, column_moves, plate_moves, plates_line_up,
   rows_line_up,
@@ -302,7 +304,22 @@ export fn Stack.copy_plate(
 // transfer. It skips a pair whose sample can't get there.
 export fn Stack.normalize(edit self, pairs: [WellPair], recipe: Recipe) -> Normalization
     fails Problem {
+  spec before = old self
+  spec job = Job { formats: before.formats, liquids: before.liquids, recipe }
+  claim if before.preview_normalize(pairs, recipe) returns lines {
+    succeeds and result.lines == lines
+  }
+
+  claim if before.preview_normalize(pairs, recipe) fails problem {
+    fails refusal and refusal == problem
+  }
+
+  claim if succeeds {
+    @is_after(before, moves_of(result.lines, recipe.diluent)) and result.step == @history.steps
+  }
+
   lines = @preview_normalize(pairs, recipe)
+  proof right_lines_are_allowed(job, lines)
   step = @transfer_all(moves_for(lines, recipe.diluent))
   Normalization { step, lines }
 }
