@@ -2,6 +2,8 @@
 
 part proofs/dilution
 
+import ./mixture { is_fair_share }
+
 // So much of an ingredient in so much liquid. 1 in 4 and 25 in 100 are the same strength.
 pub data Concentration { amount: Int, volume: Int }
 

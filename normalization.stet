@@ -3,7 +3,8 @@
 part normalization_rules, proofs/normalization
 
 import ./dilution {
-  Concentration, is_already_weaker, is_weaker, is_within, most_within, sample_volume_for,
+  Concentration, is_already_weaker, is_weaker, is_within, most_within, rounding_adds_at_most_one,
+  sample_volume_for,
 }
 import ./forecast { Forecast, after_draw, held_in }
 import ./layout { Format, Move, Place, Well, added_to, drawn_from, format_at }
@@ -12,6 +13,7 @@ import ./liquids { Liquids, no_two_places_exceed_the_total }
 import ./mixture { Ingredient, rounded_share }
 import ./patterns { Lanes, plate_moves }
 import ./problem { Problem, Shortfall }
+import ./tips { Tip, amount_from, amount_to, are_fair, are_loaded_for, volume_from }
 
 pub data WellPair { sample: Well, destination: Well }
 

@@ -15,6 +15,7 @@ import ./liquids { Liquids }
 import ./mixture { Ingredient, Mixture, Portion, are_tidy, is_possible_liquid, listed }
 import ./normalization {
   Job, PairLine, Recipe, WellPair, moves_for, plan, plate_pairs, moves_of, right_lines_are_allowed,
+  right_lines_are_on_target, destinations_match_their_lines,
 }
 import ./patterns {
   Column, Lanes, are_column_moves, are_plate_moves, column_moves, plate_moves, plates_line_up,
@@ -300,6 +301,20 @@ export fn Stack.copy_plate(
   @transfer_all(plate_moves(@formats, from, to, rows, columns, volume))
 }
 
+// Each destination that's made holds just the final volume and the amount on its line, which is at
+// most one unit more than the target allows.
+spec fn Stack.has_destinations_of(self, lines: [PairLine], recipe: Recipe) -> Bool {
+  every line in lines {
+    if line.outcome is :made(mix) {
+      volume = @liquids.volume(:well(line.destination))
+      amount = @liquids.amount(:well(line.destination), recipe.ingredient)
+      volume == recipe.volume
+        and is_within(amount - 1, volume, recipe.target)
+        and mix.concentration == Concentration { amount, volume }
+    }
+  }
+}
+
 // Brings each pair's sample to the recipe's strength and volume in its destination, as a single
 // transfer. It skips a pair whose sample can't get there.
 export fn Stack.normalize(edit self, pairs: [WellPair], recipe: Recipe) -> Normalization
@@ -318,9 +333,22 @@ export fn Stack.normalize(edit self, pairs: [WellPair], recipe: Recipe) -> Norma
     @is_after(before, moves_of(result.lines, recipe.diluent)) and result.step == @history.steps
   }
 
+  claim if succeeds { @has_destinations_of(result.lines, recipe) }
+
   lines = @preview_normalize(pairs, recipe)
   proof right_lines_are_allowed(job, lines)
   step = @transfer_all(moves_for(lines, recipe.diluent))
+  proof right_lines_are_on_target(job, lines)
+  prove every tips: List<Tip> {
+    if are_loaded_for(tips, moves_of(lines, recipe.diluent))
+        and are_fair(tips, before.liquids)
+        and @has_amounts_after(before, tips) {
+      @has_destinations_of(lines, recipe)
+    }
+  } by {
+    destinations_match_their_lines(job, lines, tips, @liquids)
+  }
+
   Normalization { step, lines }
 }
 

@@ -100,3 +100,37 @@ proof fn two_divisions_round_as_one(whole: Int, first: Int, second: Int, scaled:
   prove (n * second * first <= whole) == (n * second <= scaled)
   prove (n * second <= scaled) == (n <= scaled / second)
 }
+
+// Each of a mix's two tips is out by half a unit at most.
+pub proof fn rounding_adds_at_most_one(
+  sample: Concentration,
+  taken: Int,
+  diluent: Concentration,
+  volume: Int,
+  target: Concentration,
+  of_sample: Int,
+  of_diluent: Int,
+) {
+  require sample.volume > 0 and diluent.volume > 0 and target.volume > 0
+  require mixes_within(sample, taken, diluent, volume, target)
+  require is_fair_share(of_sample, sample.amount, taken, sample.volume)
+  require is_fair_share(of_diluent, diluent.amount, volume - taken, diluent.volume)
+  claim is_within(of_sample + of_diluent - 1, volume, target)
+
+  both = sample.volume * diluent.volume
+  exact = taken * sample.amount * diluent.volume + (volume - taken) * diluent.amount * sample.volume
+  mul_monotonic(
+    2 * (of_sample * sample.volume - sample.amount * taken),
+    sample.volume,
+    diluent.volume,
+  )
+  mul_monotonic(
+    2 * (of_diluent * diluent.volume - diluent.amount * (volume - taken)),
+    diluent.volume,
+    sample.volume,
+  )
+  prove (of_sample + of_diluent - 1) * both <= exact
+  mul_monotonic((of_sample + of_diluent - 1) * both, exact, target.volume)
+  prove (of_sample + of_diluent - 1) * target.volume * both <= target.amount * volume * both
+  prove both > 0
+}
