@@ -11,7 +11,7 @@ import ./layout { Format, Move, Place, Well, added_to, drawn_from, format_at }
 import ./limits { format_of, is_allowed, reachable }
 import ./liquids { Liquids, no_two_places_exceed_the_total }
 import ./mixture { Ingredient, rounded_share }
-import ./patterns { Lanes, plate_moves }
+import ./patterns { Lanes, are_plate_moves, plate_moves, plates_line_up }
 import ./problem { Problem, Shortfall }
 import ./tips { Tip, amount_from, amount_to, are_fair, are_loaded_for, volume_from }
 
@@ -178,6 +178,10 @@ pub fn plate_pairs(
   columns: Lanes,
 ) -> List<WellPair> fails Problem {
   proved require every format in formats { format.is_valid() }
+  claim succeeds == plates_line_up(formats, from, to, rows, columns)
+  claim if succeeds {
+    are_plate_moves(as_moves(result), formats, from, to, rows, columns, 0)
+  }
 
   plate_moves(formats, from, to, rows, columns, 0).map(move => {
     :well(destination) = move.to else panic("a copy never uses the waste")

@@ -142,3 +142,8 @@ pub spec fn moves_of(lines: [PairLine], diluent: Well) -> [Move] {
     Move { from: last.sample, to: :well(last.destination), volume: mix.sample_volume },
   ]
 }
+
+// Lets pairs be compared with a plate copy of no volume.
+pub spec fn as_moves(pairs: [WellPair]) -> [Move] {
+  pairs.map(pair => Move { from: pair.sample, to: :well(pair.destination), volume: 0 })
+}

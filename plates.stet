@@ -14,8 +14,8 @@ import ./limits { check_transfer, format_of, is_allowed }
 import ./liquids { Liquids }
 import ./mixture { Ingredient, Mixture, Portion, are_tidy, is_possible_liquid, listed }
 import ./normalization {
-  Job, PairLine, Recipe, WellPair, moves_for, plan, plate_pairs, moves_of, right_lines_are_allowed,
-  right_lines_are_on_target, destinations_match_their_lines,
+  Job, PairLine, Recipe, WellPair, as_moves, destinations_match_their_lines, moves_for, moves_of,
+  plan, plate_pairs, right_lines_are_allowed, right_lines_are_on_target,
 }
 import ./patterns {
   Column, Lanes, are_column_moves, are_plate_moves, column_moves, plate_moves, plates_line_up,
@@ -371,6 +371,21 @@ export fn Stack.normalize_plate(
   columns: Lanes,
   recipe: Recipe,
 ) -> Normalization fails Problem {
+  spec before = old self
+  claim if before.preview_normalize_plate(from, to, rows, columns, recipe) returns lines {
+    succeeds and result.lines == lines
+  }
+
+  claim if before.preview_normalize_plate(from, to, rows, columns, recipe) fails problem {
+    fails refusal and refusal == problem
+  }
+
+  claim if succeeds {
+    @is_after(before, moves_of(result.lines, recipe.diluent)) and result.step == @history.steps
+  }
+
+  claim if succeeds { @has_destinations_of(result.lines, recipe) }
+
   @normalize(plate_pairs(@formats, from, to, rows, columns), recipe)
 }
 
@@ -383,6 +398,17 @@ export fn Stack.preview_normalize_plate(
   columns: Lanes,
   recipe: Recipe,
 ) -> List<PairLine> fails Problem {
+  spec job = Job { formats: @formats, liquids: @liquids, recipe }
+  claim if plates_line_up(@formats, from, to, rows, columns) {
+    any pairs: List<WellPair> {
+      are_plate_moves(as_moves(pairs), @formats, from, to, rows, columns, 0)
+        and ((succeeds and job.has_lines(pairs, result))
+          or (fails problem and job.has_refusal(pairs, problem)))
+    }
+  } else {
+    fails
+  }
+
   @preview_normalize(plate_pairs(@formats, from, to, rows, columns), recipe)
 }
 
