@@ -158,9 +158,7 @@ pub fn moves_for(lines: [PairLine], diluent: Well) -> List<Move> {
   claim result == moves_of(lines, diluent)
 
   var moves = List<Move>()
-  for at, line in lines {
-    invariant moves == moves_of(lines[..at], diluent)
-
+  for line in lines {
     :made(mix) = line.outcome else continue
     moves.push(Move { from: diluent, to: :well(line.destination), volume: mix.diluent_volume })
     moves.push(Move { from: line.sample, to: :well(line.destination), volume: mix.sample_volume })

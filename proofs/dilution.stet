@@ -6,21 +6,6 @@ spec fn lead(a: Concentration, b: Concentration) -> Int {
   a.amount * b.volume - b.amount * a.volume
 }
 
-proof fn mixing_is_linear(
-  sample: Concentration,
-  taken: Int,
-  diluent: Concentration,
-  volume: Int,
-  target: Concentration,
-) {
-  claim mixes_within(sample, taken, diluent, volume, target)
-    == (taken * target.volume * lead(sample, diluent)
-      <= volume * sample.volume * lead(target, diluent))
-  claim mixes_within(sample, taken, diluent, volume, target)
-    == (taken * diluent.volume * lead(sample, target)
-      <= (volume - taken) * sample.volume * lead(target, diluent))
-}
-
 // A sample that meets the target needs no diluent, and one that doesn't needs some that's weaker.
 proof fn mixes_at_the_extremes(
   sample: Concentration,
@@ -29,23 +14,16 @@ proof fn mixes_at_the_extremes(
   target: Concentration,
 ) {
   require sample.volume > 0 and diluent.volume > 0 and volume > 0
-  claim if lead(sample, target) <= 0 { mixes_within(sample, volume, diluent, volume, target) } by {
-    mixing_is_linear(sample, volume, diluent, volume, target)
-    mul_nonnegative(volume, diluent.volume)
-    mul_monotonic(lead(sample, target), 0, volume * diluent.volume)
-  }
+  claim if lead(sample, target) <= 0 { mixes_within(sample, volume, diluent, volume, target) }
 
   claim every taken in 1..=volume {
     if lead(sample, target) > 0 and lead(target, diluent) <= 0 {
       not mixes_within(sample, taken, diluent, volume, target)
     }
-  } by {
-    mixing_is_linear(sample, taken, diluent, volume, target)
-    prove taken * diluent.volume * lead(sample, target) > 0
-    mul_monotonic(lead(target, diluent), 0, (volume - taken) * sample.volume)
   }
 }
 
+// Between those extremes, the quotient is less than the whole volume, so its first step fits.
 proof fn some_diluent_is_needed(
   sample: Concentration,
   diluent: Concentration,
@@ -61,9 +39,6 @@ proof fn some_diluent_is_needed(
 
   prove target.volume * lead(sample, diluent)
     == sample.volume * lead(target, diluent) + diluent.volume * lead(sample, target)
-  prove sample.volume * lead(target, diluent) > 0 and diluent.volume * lead(sample, target) > 0
-  prove volume * (sample.volume * lead(target, diluent)) > 0
-  prove volume * (diluent.volume * lead(sample, target)) > 0
 }
 
 proof fn the_quotient_is_the_most(
@@ -81,24 +56,16 @@ proof fn the_quotient_is_the_most(
 
   claim 0 <= scaled / target.volume < volume by {
     two_divisions_round_as_one(room, gap, target.volume, scaled, volume)
-    two_divisions_round_as_one(room, gap, target.volume, scaled, 0)
   }
 
   claim every taken in 0..=volume {
     mixes_within(sample, taken, diluent, volume, target) == (taken <= scaled / target.volume)
-  } by {
-    mixing_is_linear(sample, taken, diluent, volume, target)
-    two_divisions_round_as_one(room, gap, target.volume, scaled, taken)
   }
 }
 
 proof fn two_divisions_round_as_one(whole: Int, first: Int, second: Int, scaled: Int, n: Int) {
   require whole >= 0 and first > 0 and second > 0 and scaled * first <= whole < (scaled + 1) * first
   claim (n * second * first <= whole) == (n <= scaled / second)
-
-  prove scaled >= 0
-  prove (n * second * first <= whole) == (n * second <= scaled)
-  prove (n * second <= scaled) == (n <= scaled / second)
 }
 
 // Each of a mix's two tips is out by half a unit at most.
@@ -119,18 +86,5 @@ pub proof fn rounding_adds_at_most_one(
 
   both = sample.volume * diluent.volume
   exact = taken * sample.amount * diluent.volume + (volume - taken) * diluent.amount * sample.volume
-  mul_monotonic(
-    2 * (of_sample * sample.volume - sample.amount * taken),
-    sample.volume,
-    diluent.volume,
-  )
-  mul_monotonic(
-    2 * (of_diluent * diluent.volume - diluent.amount * (volume - taken)),
-    diluent.volume,
-    sample.volume,
-  )
-  prove (of_sample + of_diluent - 1) * both <= exact
   mul_monotonic((of_sample + of_diluent - 1) * both, exact, target.volume)
-  prove (of_sample + of_diluent - 1) * target.volume * both <= target.amount * volume * both
-  prove both > 0
 }

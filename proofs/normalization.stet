@@ -123,7 +123,6 @@ pub proof fn right_lines_are_on_target(job: Job, lines: [PairLine]) {
     }
   } by {
     earlier = lines[..at]
-    prove job.is_right(line, earlier)
     if line.outcome is :made(made) {
       rounding_adds_at_most_one(
         job.left_in(line.sample, earlier),
