@@ -63,18 +63,11 @@ None.
   large.
 - When several moves of a transfer are at fault, the refusal is for the first bad draw, or failing
   that the first bad dispense. What it calls available is what the earlier moves left.
-- A normalization works its pairs in order, each from what the earlier pairs' tips left in its
-  sample and in the diluent well. An empty diluent well counts as having none of the ingredient.
-- A pair is skipped for the first of these that applies: its sample is empty, the diluent quote
-  would call it already weaker, no sample volume of 1 or more would do, or its sample volume isn't
-  within reach.
-- The other pairs are made in one transfer, each as a move of diluent and then a move of sample.
-  That takes one step number, even if nothing moves. A preview takes none.
-- A normalization is refused for the first of these that applies: plates that a copy would refuse,
-  a bad target or a final volume under 1, a missing diluent well, and diluent that's at least as
-  strong as the target before the call. Then, pair by pair, it's refused for a missing sample, a
-  missing destination and, unless the pair is skipped, a destination that held liquid before the
-  call or that an earlier pair fills, a final volume over its capacity, and diluent out of reach.
+- In a normalization, an empty diluent well counts as having none of the ingredient. So a sample
+  that needs no diluent is still made, and any other that isn't skipped is an overdraw.
+- The diluent well may also be a pair's sample, or if it's empty, a destination.
+- If both wells of a pair are missing, the refusal names the sample.
+- A preview takes no step number.
 - A well that a normalization fills is still empty to its later pairs, as a sample or as diluent.
 - If rounding leaves the diluent as strong as the target partway through a normalization, that's no
   refusal. A later sample that needs diluent is skipped as too strong.

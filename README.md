@@ -27,7 +27,7 @@ int main() {
 }
 ```
 
-To build the library and run the demo, which makes a dilution series:
+To build the library and run the demo, which makes a dilution series and normalizes it:
 
     stet release plates.stet --lib c -o out
     c++ -std=c++17 -O2 -iquote out -iquote hosts/cpp hosts/cpp/demo.cpp out/libplates.a -pthread -o out/demo
@@ -59,9 +59,12 @@ where it isn't passed directly to a call of plates.hpp:
 | `transfer_all(moves)` | Makes any list of moves, each `{from, to, volume}`, as one transfer |
 | `transfer_column(from, to, rows, volume)` | Moves a whole column as one transfer |
 | `copy_plate(from, to, rows, columns, volume)` | Copies a whole plate as one transfer |
+| `normalize(pairs, diluent, ingredient, target, volume)` | Brings samples to one strength and volume, as one transfer |
+| `normalize_plate(from, to, rows, columns, diluent, ingredient, target, volume)` | The same, with the wells paired as `copy_plate` pairs them |
+| `preview_normalize(…)`, `preview_normalize_plate(…)` | The lines or the refusal that the call would give. Changes nothing |
 | `contents(place)` | The volume, the part of it that a tip can reach, and the ingredients |
 | `concentration(well, ingredient)` | An exact fraction: the amount over the volume |
-| `diluent_needed(well, ingredient, target)` | The least diluent that brings the well down to the target |
+| `diluent_needed(well, ingredient, target)` | The least plain diluent that brings the well down to the target |
 | `contributors(well)` | The other wells that its liquid has been in |
 | `history_of(well)` | Every fill and move behind its mixture, with the step number that each call returned |
 
@@ -74,6 +77,56 @@ of different densities, `rows` and `columns` pick the denser plate's lanes:
 | 384 to 96 | the same | That quadrant comes back |
 | 96 to 384, or a trough to a plate | `Lanes::all()` for both | Each well goes to every well beneath it |
 | 384 to 96 | `Lanes::all()` for both | Each block of four is pooled |
+
+## Normalizing samples
+A normalization brings each sample to one strength and one volume in an empty well, with diluent
+from one well. It allows for any of the ingredient that's in the diluent.
+
+```cpp
+Stack stack;
+int64_t samples = stack.add_plate({8, 12, 200, 10}), fresh = stack.add_plate({8, 12, 200, 10});
+Well trough{stack.add_plate({1, 1, 10'000, 100}), 0, 0};
+stack.fill(trough, 1000, {{dye, 10'000}});          // A buffer at 10
+stack.fill({samples, 0, 0}, 100, {{dye, 10'000}});  // A sample at 100, and none in B1
+
+// Each pair is {sample, destination}. The target is 20 in 1, and the final volume is 90.
+std::vector<WellPair> pairs{{{samples, 0, 0}, {fresh, 0, 0}}, {{samples, 1, 0}, {fresh, 1, 0}}};
+Normalization done = stack.normalize(pairs, trough, dye, {20, 1}, 90);  // done.step is 3
+
+for (const PairLine &line : done.lines) {
+  if (line.made) {  // 10 + 80, 1800 in 90
+    std::cout << line.made->sample_volume << " + " << line.made->diluent_volume << ", "
+              << line.made->concentration.amount << " in " << line.made->concentration.volume << "\n";
+  } else if (line.skipped == Skip::empty) {
+    std::cout << "nothing in row " << line.sample.row << "\n";
+  }
+}
+```
+
+Pairs are worked in order, each from what the earlier pairs' tips left in its sample and in the
+diluent well. Its sample volume is the most, up to the final volume, that with diluent for the rest
+would be no stronger than the target if tips didn't round. Since that's a whole number, a
+destination can end below the target, and its line gives the concentration that it really ends at.
+
+A pair is skipped, and moves nothing, for the first of these reasons that applies:
+
+| `Skip::` | When |
+|-|-|
+| `empty` | The sample has no liquid |
+| `too_weak` | `diluent_needed` would refuse it as already weaker |
+| `too_strong` | No sample volume of 1 or more would do |
+| `too_little` | Its sample volume isn't within reach |
+
+The other pairs are made in one transfer, each as a move of diluent and then a move of sample. That
+takes one step number, even if nothing moves. The first of these that applies refuses the whole call:
+1. Plates that a copy would refuse.
+2. `bad_target`, which includes a final volume under 1.
+3. `no_such_well`, for the diluent well.
+4. `diluent_too_strong`, if it's as strong as the target, or stronger, before the call.
+5. Then, pair by pair, `no_such_well` for its sample or its destination and, unless it's skipped:
+   - `destination_not_empty`, if that well held liquid before the call or an earlier pair fills it.
+   - `overflow`, if the final volume is over the destination's capacity.
+   - `overdraw`, if its diluent is out of reach, with what the earlier pairs left as available.
 
 ## What's proved
 The proofs are of the calls in plates.stet, for any arguments. They stop there, before the C++
@@ -101,7 +154,21 @@ header, and are about calls that don't run out of memory.
 - Otherwise each tip moves the volume that was asked for, and nothing else moves. A place gains an
   ingredient only if one of its sources had it.
 - Each tip takes its share of each ingredient, to within half a unit, of what the tips before it
-  left in the well. That bounds one tip's error, and the errors of many tips can add up.
+  left in the well, and a tie goes to the even number. That bounds one tip's error, and the errors
+  of many tips can add up.
+
+**Normalizations**
+- There's a line for each pair, in order. Its sample volume or its reason for skipping is the one
+  that's described above, for any 64-bit numbers. So a destination has the least diluent that would
+  reach the target if tips didn't round.
+- Each destination that's made holds exactly the final volume, with at most one unit of the
+  ingredient more than the target allows. Its line has its true concentration.
+- A call is refused just when the list above says so, and then changes nothing. From the second
+  item on, it's for the first reason that applies, with the right well and numbers.
+- A call that goes through is one transfer of just its lines' moves, and keeps all that's proved of
+  a transfer and its histories.
+- A preview gives just the lines or the refusal that the call would then give.
+- `normalize_plate` pairs the wells as `copy_plate` does, in the same order.
 
 **Histories**
 - Each fill or move that puts liquid into a well is recorded once, with the step number that the
@@ -125,16 +192,18 @@ header, and are about calls that don't run out of memory.
 ## What's only tested
 - The reason that a transfer or a reading gives for a refusal, and the numbers in an overdraw or an
   overflow.
+- Which reason a normalization gives for plates that a copy would refuse.
 - That the message for a bad format gives the limit.
-- That a share which is exactly halfway rounds to the even number.
 - The C++ header, by the programs in hosts/cpp/ and by test/hosts.sh. That includes its refusal to
   compile a floating-point argument.
 
 Besides the worked examples, generated protocols are compared with a plain model after every step,
 which also checks that the claims say what was meant. Short ones include missing wells and negative
-volumes. Long ones have six ingredients, and wells that hold up to about 2^55.
+volumes. Long ones have six ingredients, and wells that hold up to about 2^55. Generated
+normalizations and their previews are compared with it too, and reach every kind of line and refusal.
 
-That the step number doesn't pass 64 bits is checked at run time.
+Three things are checked at run time: that the step number doesn't pass 64 bits, that the division
+behind a sample volume gives an answer, and that a plate's pairs don't use the waste.
 
 ## Time and memory
 Running out of memory ends the process.
@@ -145,3 +214,5 @@ Running out of memory ends the process.
 - Spreading one ingredient from a trough over a plate of 1024 by 1024 takes about a second and
   750 MB, and copying that to another such plate brings it to 1.2 GB. Each further ingredient in
   the trough adds about 140 MB to the spread, so ten take 2 GB.
+- Normalizing every well of a plate of 1024 by 1024 takes 2 to 4 seconds, and adds about 1.3 GB with
+  one ingredient. A preview takes under 2 seconds and about 250 MB, which it then frees.
