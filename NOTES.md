@@ -1,7 +1,12 @@
 # Notes
 
 ## Open questions
-None.
+1. **What should become of a loaded destination that has no room for its sample within the final
+   volume?** Say it holds 76, the sample volume is 25 and the final volume is 100. The ticket
+   doesn't list that as a refusal, but the well would end at 101, which breaks rule 9. So the call
+   is still refused as not empty, and names that well. If the final volume is also over the well's
+   capacity, it's an overflow, as the ticket says. Would you rather have that pair skipped, or made
+   above the final volume?
 
 ## Rules that must always hold
 1. A transfer never changes the total volume, or the total of any ingredient, across the wells and
@@ -19,10 +24,14 @@ None.
    doesn't compile, and one with a whole number of any type does.
 9. Every destination that a normalization makes holds exactly the final volume, with at most one
    unit of the ingredient more than the target allows. It has the least diluent that would reach
-   the target if tips didn't round.
+   the target if tips didn't round, counting all that it already held as diluent.
 10. A preview says exactly what the call would then do.
 11. A refused normalization changes nothing, and one that goes through keeps every rule of a
     transfer.
+12. What a normalization's destination already held stays in it, with its other ingredients and its
+    history.
+13. A normalization whose destinations are all empty gives just what it gave before a destination
+    could be loaded.
 
 ## Other rules
 - A plate needs a row, a column and a capacity of at least 1. Its dead volume is anything from 0 to
@@ -68,6 +77,9 @@ None.
 - The diluent well may also be a pair's sample, or if it's empty, a destination.
 - If both wells of a pair are missing, the refusal names the sample.
 - A preview takes no step number.
-- A well that a normalization fills is still empty to its later pairs, as a sample or as diluent.
+- A well that a normalization fills is still as it was to its later pairs, as a sample or as
+  diluent. So as a sample it's skipped as empty, or if it was loaded, as too weak.
+- A loaded destination is refused if it or the diluent well had any of the ingredient before the
+  call, even if it needs no more diluent, or earlier tips take the last of that ingredient away.
 - If rounding leaves the diluent as strong as the target partway through a normalization, that's no
   refusal. A later sample that needs diluent is skipped as too strong.
