@@ -23,7 +23,8 @@ pub data Recipe { diluent: Well, ingredient: Ingredient, target: Concentration, 
 // Why a pair moves nothing.
 pub type Skip = empty | too_weak | too_strong | too_little
 
-// What goes into a destination. `concentration` is what it really ends at, once the tips round.
+// What the tips bring to a destination, on top of what it already held. `concentration` is what it
+// really ends at, once the tips round.
 pub data Mix { sample_volume: Int, diluent_volume: Int, concentration: Concentration }
 
 pub type Outcome = skipped(Skip) | made(Mix)
@@ -48,6 +49,13 @@ fn measure(sample: Concentration, within_reach: Int, diluent: Concentration, rec
   if volume == 0 { fail :too_strong }
   if volume > within_reach { fail :too_little }
   volume
+}
+
+// Whether the liquid in a destination can stand in for some of the diluent.
+fn counts_as_diluent(liquids: Liquids, well: Well, recipe: Recipe) -> Bool {
+  well != recipe.diluent
+    and liquids.amount(:well(well), recipe.ingredient) == 0
+    and liquids.amount(:well(recipe.diluent), recipe.ingredient) == 0
 }
 
 spec fn Job.is_tracked_by(self, forecast: Forecast, filled: Set<Well>, lines: [PairLine]) -> Bool {
@@ -91,12 +99,18 @@ fn work_pair(
     return PairLine { sample: pair.sample, destination: well, outcome: :skipped(reason) }
   }
 
-  if liquids.volume(:well(well)) > 0 or filled.has(well) { fail :destination_not_empty(well) }
+  loaded = liquids.volume(:well(well))
+  if filled.has(well) or (loaded > 0 and not counts_as_diluent(liquids, well, recipe)) {
+    fail :destination_not_empty(well)
+  }
+
   if recipe.volume > capacity {
     fail :overflow(Shortfall { well, wanted: recipe.volume, available: capacity })
   }
 
-  diluent_volume = recipe.volume - sample_volume
+  // A well that has too much diluent already would end above the final volume.
+  diluent_volume = recipe.volume - sample_volume - loaded
+  if diluent_volume < 0 { fail :destination_not_empty(well) }
   if diluent_volume > diluent_in_reach {
     fail :overdraw(Shortfall {
       well: recipe.diluent,

@@ -65,20 +65,27 @@ spec fn Job.recipe_problem(self) -> Problem? {
   none
 }
 
+// Whether a well held nothing, or only liquid that counts as diluent.
+spec fn Job.may_fill(self, well: Well) -> Bool {
+  held = held_in(@liquids, well, @recipe.ingredient)
+  diluent = held_in(@liquids, @recipe.diluent, @recipe.ingredient)
+  held.volume == 0 or (held.amount == 0 and diluent.amount == 0 and well != @recipe.diluent)
+}
+
 // The first reason to refuse the call at this pair.
 spec fn Job.pair_problem(self, sample: Well, well: Well, earlier: [PairLine]) -> Problem? {
   if format_at(@formats, sample) is none { return :no_such_well(sample) }
   format = format_at(@formats, well) else return :no_such_well(well)
   if @reason_to_skip(sample, earlier) is not none { return none }
-  if @liquids.volume(:well(well)) > 0 or fills(earlier, well) {
-    return :destination_not_empty(well)
-  }
-
+  if not @may_fill(well) or fills(earlier, well) { return :destination_not_empty(well) }
   if @recipe.volume > format.capacity {
     return :overflow(Shortfall { well, wanted: @recipe.volume, available: format.capacity })
   }
 
-  wanted = @recipe.volume - @sample_volume(sample, earlier)
+  undiluted = @liquids.volume(:well(well)) + @sample_volume(sample, earlier)
+  if undiluted > @recipe.volume { return :destination_not_empty(well) }
+
+  wanted = @recipe.volume - undiluted
   available = @within_reach(@recipe.diluent, earlier)
   if wanted > available {
     return :overdraw(Shortfall { well: @recipe.diluent, wanted, available })
@@ -99,7 +106,8 @@ spec fn Job.is_right(self, line: PairLine, earlier: [PairLine]) -> Bool {
     :skipped(reason) => @reason_to_skip(line.sample, earlier) == reason
     :made(mix) => @reason_to_skip(line.sample, earlier) is none
       and mix.sample_volume == @sample_volume(line.sample, earlier)
-      and mix.diluent_volume == @recipe.volume - mix.sample_volume
+      and @liquids.volume(:well(line.destination)) + mix.diluent_volume + mix.sample_volume
+        == @recipe.volume
       and (line.sample != @recipe.diluent or mix.diluent_volume == 0)
       and mix.concentration.volume == @recipe.volume
       and mix.concentration.amount

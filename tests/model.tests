@@ -462,7 +462,11 @@ fn Model.normalize(edit self, pairing: Pairing, recipe: Recipe) -> Normalization
       continue
     }
 
-    if @wells[destination].volume > 0 or moves.any(move => move.to == :well(destination)) {
+    held = @wells[destination].volume
+    has_ingredient =
+      [destination, recipe.diluent].any(well => @wells[well].amount_of(recipe.ingredient) > 0)
+    if (held > 0 and (has_ingredient or destination == recipe.diluent))
+        or moves.any(move => move.to == :well(destination)) {
       fail :destination_not_empty(destination)
     }
 
@@ -471,10 +475,14 @@ fn Model.normalize(edit self, pairing: Pairing, recipe: Recipe) -> Normalization
       fail :overflow(Shortfall { well: destination, wanted: recipe.volume, available })
     }
 
-    diluent_volume = recipe.volume - sample_volume
+    diluent_volume = max(recipe.volume - sample_volume - held, 0)
     for (from, volume) in [(recipe.diluent, diluent_volume), (sample, sample_volume)] {
       _ = scratch.draw(from, volume)
       moves.push(Move { from, to: :well(destination), volume })
+    }
+
+    if held + diluent_volume + sample_volume != recipe.volume {
+      fail :destination_not_empty(destination)
     }
 
     ended = @transferred(moves).wells[destination]

@@ -321,3 +321,125 @@ test "plates that a copy would refuse come before any other fault" {
   expect stack.preview_normalize_plate(0, to, rows, :all, recipe) fails problem
   expect stack.normalize_plate(0, to, rows, :all, recipe) fails problem
 }
+
+const into_a1: List<WellPair> = [pair("A1", "A1")]
+const to_100 = recipe_for(per(10, 1), 100)
+
+// A trough of plain diluent, a sample that takes 25 for `to_100`, and a loaded destination.
+fn loaded_stack(held: Int, portions: [Portion] = [], in_trough: Int = 1000) -> Stack {
+  var stack = new_stack()
+  if in_trough > 0 { stack.fill(trough, in_trough, []) }
+  stack.fill(at(0, "A1"), 100, dyed(4000))
+  stack.fill(at(1, "A1"), held, portions)
+  stack
+}
+
+test "a loaded well gets only the missing diluent, and keeps its ingredients and its history" {
+  (sample, destination) = (at(0, "A1"), at(1, "A1"))
+  var stack = loaded_stack(30, [portion(2, 600)])
+  done = normalize(edit stack, into_a1, to_100)
+  expect done.step == 4 and texts(done.lines) == ["25 + 45, 1000 in 100"]
+  expect volume_in(stack, destination) == 100 and volume_in(stack, trough) == 955
+  expect stack.contents(:well(destination)).portions == [portion(dye, 1000), portion(2, 600)]
+  expect stack.history_of(destination) == [
+    Addition { step: 1, from: none, to: trough, volume: 1000, portions: [] },
+    Addition { step: 2, from: none, to: sample, volume: 100, portions: dyed(4000) },
+    Addition { step: 3, from: none, to: destination, volume: 30, portions: [portion(2, 600)] },
+    Addition { step: 4, from: trough, to: destination, volume: 45, portions: [] },
+    Addition { step: 4, from: sample, to: destination, volume: 25, portions: dyed(1000) },
+  ]
+}
+
+test "a well that holds just enough needs nothing from the trough" {
+  var stack = loaded_stack(75, in_trough: 0)
+  expect texts(normalize(edit stack, into_a1, to_100).lines) == ["25 + 0, 1000 in 100"]
+  expect stack.contributors(at(1, "A1")) == [at(0, "A1")]
+}
+
+test "a load that's too low to reach still counts" {
+  var stack = loaded_stack(7)
+  expect texts(normalize(edit stack, into_a1, to_100).lines) == ["25 + 68, 1000 in 100"]
+}
+
+test "a whole plate is loaded and then normalized, but only once" {
+  var stack = new_stack()
+  stack.fill(trough, 10_000, [])
+  stack.copy_plate(trough.plate, 1, :all, :all, 40)
+  for column, amount in [2000, 5000] {
+    for row in 0..8 {
+      stack.fill(Well { plate: 0, row, column }, 100, dyed(amount))
+    }
+  }
+
+  previewed = stack.preview_normalize_plate(0, 1, :all, :all, to_100)
+  lines = stack.normalize_plate(0, 1, :all, :all, to_100).lines
+  expect lines == previewed and lines.size == 96
+  expect texts(lines[..8]).all(text => text == "50 + 10, 1000 in 100")
+  expect texts(lines[8..16]).all(text => text == "20 + 40, 1000 in 100")
+  expect lines[..16].all(line => stack.concentration(line.destination, dye) == per(1000, 100))
+  expect lines[16..].all(line => line.outcome == :skipped(:empty))
+  expect lines[16..].all(line => volume_in(stack, line.destination) == 40)
+  expect volume_in(stack, trough) == 5760
+
+  again = Problem.destination_not_empty(at(1, "A2"))
+  expect stack.preview_normalize_plate(0, 1, :all, :all, to_100) fails again
+  expect stack.normalize_plate(0, 1, :all, :all, to_100) fails again
+}
+
+test "only the missing diluent has to be within reach" {
+  var stack = loaded_stack(30, in_trough: 144)
+  short = Shortfall { well: trough, wanted: 45, available: 44 }
+  expect normalize(edit stack, into_a1, to_100) fails :overdraw(short)
+
+  expect stack.fill(trough, 1, []) == 4
+  done = normalize(edit stack, into_a1, to_100)
+  expect done.step == 5 and texts(done.lines) == ["25 + 45, 1000 in 100"]
+}
+
+test "a loaded well is refused if it or the trough has the ingredient" {
+  (in_destination, in_trough) = each((1, 0), (0, 1))
+  var stack = new_stack()
+  stack.fill(trough, 1000, dyed(in_trough))
+  stack.fill(at(0, "A1"), 100, dyed(4000))
+  stack.fill(at(1, "A1"), 30, dyed(in_destination))
+  recipe = Recipe { ..to_100, volume: each(100, 201) }
+  expect normalize(edit stack, into_a1, recipe) fails :destination_not_empty(at(1, "A1"))
+}
+
+test "a loaded well is refused if an earlier pair fills it, or it's the diluent well" {
+  destination = at(1, "A1")
+  (pairs, diluent) = each((into_a1 + into_a1, trough), (copy into_a1, destination))
+  var stack = loaded_stack(30)
+  recipe = Recipe { ..to_100, diluent }
+  expect normalize(edit stack, pairs, recipe) fails :destination_not_empty(destination)
+}
+
+test "an overflow gives the final volume and the capacity, however much the well holds" {
+  var stack = loaded_stack(each(30, 200))
+  over = Shortfall { well: at(1, "A1"), wanted: 201, available: 200 }
+  expect normalize(edit stack, into_a1, Recipe { ..to_100, volume: 201 }) fails :overflow(over)
+}
+
+test "a well that would end above the final volume is refused" {
+  var stack = loaded_stack(each(76, 100, 101, 176, 200))
+  expect normalize(edit stack, into_a1, to_100) fails :destination_not_empty(at(1, "A1"))
+}
+
+// The first tip's 0.75 of dye rounds to 1, which leaves the trough plain.
+test "a loaded well is refused even if an earlier tip takes the trough's last dye" {
+  var stack = new_stack()
+  diluent = at(0, "H12")
+  stack.fill(diluent, 100, dyed(1))
+  stack.fill(at(0, "A1"), 100, dyed(3900))
+  stack.fill(at(1, "A2"), 75, [])
+  (pairs, recipe) = ([pair("A1", "A1"), pair("A1", "A2")], Recipe { ..to_100, diluent })
+  expect normalize(edit stack, pairs, recipe) fails :destination_not_empty(at(1, "A2"))
+  expect texts(normalize(edit stack, pairs[..1], recipe).lines) == ["25 + 75, 976 in 100"]
+}
+
+test "a loaded well is too weak to be a sample, before or after a pair fills it" {
+  var stack = loaded_stack(30)
+  onward = WellPair { sample: at(1, "A1"), destination: at(1, "A2") }
+  expect texts(normalize(edit stack, [onward, pair("A1", "A1"), onward], to_100).lines)
+    == ["too_weak", "25 + 45, 1000 in 100", "too_weak"]
+}
