@@ -598,3 +598,67 @@ test "generated normalizations reach every kind of line and refusal" {
     "no_such_well", "overdraw", "overflow", "plates", "too_little", "too_strong", "too_weak",
   ]
 }
+
+// The trough above nearly always has the ingredient, which rules out a loaded destination. Here it
+// seldom does, and the samples on plate 1 go to plate 2, where about half of the wells are loaded.
+fn loaded_bench(edit rng: random.Rng, scale: Int) -> Bench {
+  var bench = Bench(scale)
+  for well in all_wells().filter(well => well.plate <= 2) {
+    traces = [if rng.below(12) == 0 { 1 } else { 0 }, rng.below(3 * scale), 0, 0, 0, 0]
+    liquid = match well.plate {
+      0 => Liquid { volume: rng.between(1, 40 * scale), amounts: traces }
+      1 => Liquid { volume: 8 * scale, amounts: [rng.below(80 * scale), 0, 5, 0, 0, 0] }
+      else => Liquid { volume: rng.between(1, 6) * scale, amounts: traces }
+    }
+
+    if well.plate < 2 or rng.below(2) == 0 {
+      bench.model = bench.model.filled(well, liquid)
+      _ = run(edit bench.stack, :fill(well, liquid))
+    }
+  }
+
+  bench
+}
+
+// Returns a word for each thing that happened, and "topped_up" if a loaded well was made.
+fn normalize_into_loaded_wells(seed: u64, scale: Int, rounds: Int) -> Set<Text> {
+  var rng = random.new(seed), happened = Set<Text>()
+  for _ in 0..rounds {
+    var bench = loaded_bench(edit rng, scale)
+    before = copy bench.model
+    pairing: Pairing = if rng.below(3) == 0 {
+      :plates(1, 2, likely_lanes(edit rng), :all)
+    } else {
+      :listed(List.filled_by(rng.between(1, 3), _ => WellPair {
+        sample: named_wells[rng.between(1, 5)],
+        destination: named_wells[rng.between(4, 12)],
+      }))
+    }
+
+    recipe = Recipe {
+      diluent: named_wells[if rng.below(6) > 0 { 0 } else { rng.between(5, 12) }],
+      ingredient: ingredients[0],
+      target: Concentration { amount: rng.between(1, 3), volume: 1 },
+      volume: rng.between(4, 13) * scale,
+    }
+
+    happened.extend(bench.compare_normalization(pairing, recipe))
+    for well, liquid in before.wells {
+      if 0 < liquid.volume < bench.model.wells[well].volume { happened.add("topped_up") }
+    }
+  }
+
+  happened
+}
+
+test "normalizations into loaded wells agree with the model, at any scale" (seed: u64) {
+  set_time_limit(120s)
+  _ = normalize_into_loaded_wells(seed, each(1, 1_000_000, 1 << 49), 10)
+}
+
+test "generated normalizations reach loaded wells, and each of their refusals" {
+  happened = normalize_into_loaded_wells(1, each(1, 1 << 49), 100)
+  for word in ["topped_up", "destination_not_empty", "overflow", "overdraw"] {
+    expect happened.has(word)
+  }
+}
