@@ -1,5 +1,5 @@
-// Runs a campaign of about a million moves through the built library, and a copy and a
-// normalization to the largest plate. It prints how long each part took.
+// Runs a campaign of about a million moves through the built library, and a copy and two
+// normalizations to the largest plate. It prints how long each part took.
 #include <cassert>
 #include <chrono>
 #include <cstdio>
@@ -107,9 +107,34 @@ static void largest_normalization() {
   assert(last.amount == 180 && last.volume == 9 && stack.contents(buffer).volume == 0);
 }
 
+// Every well of the largest plate is loaded with 5 of a salty buffer, and then needs 3 more.
+static void largest_loaded_normalization() {
+  constexpr int64_t wells = 1024 * 1024;
+  Stack stack;
+  int64_t stock = stack.add_plate({1, 1, wells, 0}), trough = stack.add_plate({1, 1, 8 * wells, 0});
+  int64_t plate = stack.add_plate({1024, 1024, 10, 0});
+  Well buffer{trough, 0, 0}, last{plate, 1023, 1023};
+  stack.fill({stock, 0, 0}, wells, {{1, 180 * wells}});
+  stack.fill(buffer, 8 * wells, {{2, 16 * wells}});
+
+  Lanes all = Lanes::all();
+  stack.copy_plate(trough, plate, all, all, 5);
+  timed("a preview of the largest normalization into loaded wells", [&] {
+    auto lines = stack.preview_normalize_plate(stock, plate, all, all, buffer, 1, {20, 1}, 9);
+    assert(lines.size() == wells && lines.back().made.value().diluent_volume == 3);
+  });
+
+  timed("the largest normalization into loaded wells",
+        [&] { stack.normalize_plate(stock, plate, all, all, buffer, 1, {20, 1}, 9); });
+
+  assert(stack.concentration(last, 1).amount == 180 && stack.concentration(last, 2).amount == 16);
+  assert(stack.contents(last).volume == 9 && stack.contents(buffer).volume == 0);
+}
+
 int main() {
   many_plates();
   deep_history();
   largest_plate();
   largest_normalization();
+  largest_loaded_normalization();
 }

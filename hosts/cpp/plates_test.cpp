@@ -295,6 +295,19 @@ void a_list_of_pairs_is_passed_on_whole_and_in_order() {
   EXPECT(stack.normalize({}, trough, salt, {10, 1}, 100).step == 4);
 }
 
+void a_loaded_destination_gets_only_the_missing_diluent() {
+  Stack stack = normalizing_stack();
+  stack.fill(a1, 100, {{dye, 4000}});
+  stack.fill(a2, 30, {{salt, 600}});
+  stack.fill(a3, 76);
+  EXPECT_REFUSED(stack.normalize({{a1, a3}}, trough, dye, {10, 1}, 100), destination_not_empty);
+
+  Mix mix = stack.normalize({{a1, a2}}, trough, dye, {10, 1}, 100).lines.at(0).made.value();
+  EXPECT(mix.sample_volume == 25 && mix.diluent_volume == 45);
+  EXPECT(mix.concentration.amount == 1000 && mix.concentration.volume == 100);
+  EXPECT(stack.concentration(a2, salt).amount == 600 && stack.contents(trough).volume == 955);
+}
+
 void a_normalization_says_why_it_is_refused() {
   Stack stack = normalizing_stack();
   stack.fill(a1, 100, {{dye, 2000}});
@@ -390,6 +403,7 @@ int main() {
   any_whole_number_type_is_a_volume();
   a_plate_is_normalized_as_its_preview_says();
   a_list_of_pairs_is_passed_on_whole_and_in_order();
+  a_loaded_destination_gets_only_the_missing_diluent();
   a_normalization_says_why_it_is_refused();
   each_form_of_normalization_keeps_all_64_bits();
   every_reading_can_be_refused();
