@@ -22,11 +22,17 @@ pub proof fn right_lines_are_allowed(job: Job, lines: [PairLine]) {
   }
 
   claim every well: Well {
-    added_to(moves, :well(well)) == if fills(lines, well) { job.recipe.volume } else { 0 }
+    spec missing = job.recipe.volume - job.liquids.volume(:well(well))
+    added_to(moves, :well(well)) == if fills(lines, well) { missing } else { 0 }
+  }
+
+  // A well that may be filled is empty or too weak to be a sample, so no tip draws from it.
+  claim every well: Well {
+    if fills(lines, well) { job.may_fill(well) }
   }
 
   claim every well: Well {
-    if fills(lines, well) { job.liquids.volume(:well(well)) == 0 }
+    if job.may_fill(well) { drawn_from(moves, :well(well)) == 0 }
   }
 
   if lines.last() is some(last) {
