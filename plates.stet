@@ -315,8 +315,25 @@ spec fn Stack.has_destinations_of(self, lines: [PairLine], recipe: Recipe) -> Bo
   }
 }
 
+// No destination that's made loses any of an ingredient, or any of its history.
+spec fn Stack.has_kept_loads_of(self, before: Stack, lines: [PairLine]) -> Bool {
+  every line in lines {
+    if line.outcome is :made(_) { @has_kept_load(before, line.destination) }
+  }
+}
+
+spec fn Stack.has_kept_load(self, before: Stack, well: Well) -> Bool {
+  (every ingredient: Ingredient {
+    @liquids.amount(:well(well), ingredient) >= before.liquids.amount(:well(well), ingredient)
+  })
+    and every at: Size {
+      if before.history.is_behind(well, at) { @history.is_behind(well, at) }
+    }
+}
+
 // Brings each pair's sample to the recipe's strength and volume in its destination, as a single
-// transfer. It skips a pair whose sample can't get there.
+// transfer. What a destination already holds counts as diluent. It skips a pair whose sample can't
+// get there.
 export fn Stack.normalize(edit self, pairs: [WellPair], recipe: Recipe) -> Normalization
     fails Problem {
   spec before = old self
@@ -334,6 +351,7 @@ export fn Stack.normalize(edit self, pairs: [WellPair], recipe: Recipe) -> Norma
   }
 
   claim if succeeds { @has_destinations_of(result.lines, recipe) }
+  claim if succeeds { @has_kept_loads_of(before, result.lines) }
 
   lines = @preview_normalize(pairs, recipe)
   proof right_lines_are_allowed(job, lines)
@@ -347,6 +365,12 @@ export fn Stack.normalize(edit self, pairs: [WellPair], recipe: Recipe) -> Norma
     }
   } by {
     destinations_match_their_lines(job, lines, tips, @liquids)
+  }
+
+  prove every line in lines {
+    if line.outcome is :made(_) { @has_kept_load(before, line.destination) }
+  } by {
+    an_undrawn_well_keeps_its_load(before, self, moves_of(lines, recipe.diluent), line.destination)
   }
 
   Normalization { step, lines }
@@ -385,6 +409,7 @@ export fn Stack.normalize_plate(
   }
 
   claim if succeeds { @has_destinations_of(result.lines, recipe) }
+  claim if succeeds { @has_kept_loads_of(before, result.lines) }
 
   @normalize(plate_pairs(@formats, from, to, rows, columns), recipe)
 }

@@ -74,3 +74,24 @@ proof fn some_tip_brought_it(tips: [Tip], well: Well, ingredient: Ingredient) {
     any tip in tips { pours_into(tip, well) and tip.liquid.amount(ingredient) > 0 }
   }
 }
+
+proof fn an_undrawn_well_keeps_its_load(before: Stack, after: Stack, moves: [Move], well: Well) {
+  require after.is_after(before, moves) and drawn_from(moves, :well(well)) == 0
+  claim after.has_kept_load(before, well)
+
+  prove every tips: List<Tip> {
+    if are_loaded_for(tips, moves)
+        and after.has_amounts_after(before, tips)
+        and after.has_histories_after(before, tips) {
+      after.has_kept_load(before, well)
+    }
+  } by {
+    empty_tips_take_nothing(tips, moves, well)
+  }
+}
+
+proof fn empty_tips_take_nothing(tips: [Tip], moves: [Move], well: Well) {
+  require are_loaded_for(tips, moves) and drawn_from(moves, :well(well)) == 0
+  claim volume_from(tips, :well(well)) == 0
+  claim every ingredient: Ingredient { amount_from(tips, :well(well), ingredient) == 0 }
+}
