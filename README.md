@@ -79,7 +79,7 @@ of different densities, `rows` and `columns` pick the denser plate's lanes:
 | 384 to 96 | `Lanes::all()` for both | Each block of four is pooled |
 
 ## Normalizing samples
-A normalization brings each sample to one strength and one volume in an empty well, with diluent
+A normalization brings each sample to one strength and one volume in another well, with diluent
 from one well. It allows for any of the ingredient that's in the diluent.
 
 ```cpp
@@ -108,6 +108,13 @@ diluent well. Its sample volume is the most, up to the final volume, that with d
 would be no stronger than the target if tips didn't round. Since that's a whole number, a
 destination can end below the target, and its line gives the concentration that it really ends at.
 
+A destination may be loaded with buffer first, so long as neither it nor the diluent well has any of
+the ingredient. It may have other ingredients. All that it holds, including its dead volume, counts
+as diluent, and the tip brings only what's still missing. That's the line's diluent volume, and may
+be 0. With a final volume of 100 and a sample volume of 25, a well that holds 30 gets 45 of diluent,
+and one that holds 75 gets none. One that holds 76 would end above the final volume, and is refused,
+so leave room for your weakest sample.
+
 A pair is skipped, and moves nothing, for the first of these reasons that applies:
 
 | `Skip::` | When |
@@ -124,9 +131,12 @@ takes one step number, even if nothing moves. The first of these that applies re
 3. `no_such_well`, for the diluent well.
 4. `diluent_too_strong`, if it's as strong as the target, or stronger, before the call.
 5. Then, pair by pair, `no_such_well` for its sample or its destination and, unless it's skipped:
-   - `destination_not_empty`, if that well held liquid before the call or an earlier pair fills it.
+   - `destination_not_empty`, if an earlier pair fills that well. Also if it held liquid before the
+     call, and either it's the diluent well, or it or the diluent well had any of the ingredient.
    - `overflow`, if the final volume is over the destination's capacity.
-   - `overdraw`, if its diluent is out of reach, with what the earlier pairs left as available.
+   - `destination_not_empty`, if what it holds and the sample volume are more than the final volume.
+   - `overdraw`, if the missing diluent is out of reach, with what the earlier pairs left as
+     available.
 
 ## What's proved
 The proofs are of the calls in plates.stet, for any arguments. They stop there, before the C++
@@ -160,9 +170,10 @@ header, and are about calls that don't run out of memory.
 **Normalizations**
 - There's a line for each pair, in order. Its sample volume or its reason for skipping is the one
   that's described above, for any 64-bit numbers. So a destination has the least diluent that would
-  reach the target if tips didn't round.
+  reach the target if tips didn't round, counting what it already held.
 - Each destination that's made holds exactly the final volume, with at most one unit of the
   ingredient more than the target allows. Its line has its true concentration.
+- No destination that's made loses any of an ingredient that it held, or any of its history.
 - A call is refused just when the list above says so, and then changes nothing. From the second
   item on, it's for the first reason that applies, with the right well and numbers.
 - A call that goes through is one transfer of just its lines' moves, and keeps all that's proved of
@@ -201,6 +212,7 @@ Besides the worked examples, generated protocols are compared with a plain model
 which also checks that the claims say what was meant. Short ones include missing wells and negative
 volumes. Long ones have six ingredients, and wells that hold up to about 2^55. Generated
 normalizations and their previews are compared with it too, and reach every kind of line and refusal.
+Their destinations are both empty and loaded.
 
 Three things are checked at run time: that the step number doesn't pass 64 bits, that the division
 behind a sample volume gives an answer, and that a plate's pairs don't use the waste.
