@@ -140,7 +140,10 @@ takes one step number, even if nothing moves. The first of these that applies re
 
 ## What's proved
 The proofs are of the calls in plates.stet, for any arguments. They stop there, before the C++
-header, and are about calls that don't run out of memory.
+header, and are about calls that return. A call ends the process if it runs out of memory, or fails
+one of three checks that are made at run time and aren't proved: that the step number fits in 64
+bits, that the division behind a sample volume gives an answer that fits, and that a plate's pairs
+don't use the waste. No test has failed one.
 
 **Plates and fills**
 - A plate is accepted exactly when it has 1 to 1024 rows, 1 to 1024 columns, some capacity and a
@@ -158,24 +161,27 @@ header, and are about calls that don't run out of memory.
 - `transfer` makes the one move that it's given. `transfer_column` and `copy_plate` make one move of
   the given volume for each picked pair of wells, and no others, a column at a time from the top
   left. They're refused if a plate is missing, the plates don't line up or there's no such offset.
-- A column transfer lists at most 1024 moves, and a plate copy at most 1024 times that.
 - Apart from that, any transfer is refused exactly when a move names a missing well or a negative
   volume, or a well would overflow or lose some of its dead volume.
-- Otherwise each tip moves the volume that was asked for, and nothing else moves. A place gains an
-  ingredient only if one of its sources had it.
+- In a transfer that goes through, each tip moves the volume that was asked for, and nothing else
+  moves. A place gains an ingredient only if one of its sources had it.
 - Each tip takes its share of each ingredient, to within half a unit, of what the tips before it
   left in the well, and a tie goes to the even number. That bounds one tip's error, and the errors
   of many tips can add up.
+- A column transfer lists at most 1024 moves, and a plate copy at most 1024 times that.
 
 **Normalizations**
 - There's a line for each pair, in order. Its sample volume or its reason for skipping is the one
   that's described above, for any 64-bit numbers. So a destination has the least diluent that would
   reach the target if tips didn't round, counting what it already held.
 - Each destination that's made holds exactly the final volume, with at most one unit of the
-  ingredient more than the target allows. Its line has its true concentration.
+  ingredient more than the target allows. It may end far below the target, so check its line, which
+  has its true concentration. A sample volume of 1 can give little over half of the target, and a
+  tip's share can round to nothing.
 - No destination that's made loses any of an ingredient that it held, or any of its history.
-- A call is refused just when the list above says so, and then changes nothing. From the second
-  item on, it's for the first reason that applies, with the right well and numbers.
+- A call is refused just when the numbered list above says so, and then changes nothing. If its
+  plates are ones that a copy accepts, the refusal gives the first reason that applies, with the
+  right well and numbers.
 - A call that goes through is one transfer of just its lines' moves, and keeps all that's proved of
   a transfer and its histories.
 - A preview gives just the lines or the refusal that the call would then give.
@@ -195,14 +201,18 @@ header, and are about calls that don't run out of memory.
 **Readings**
 - `contents` and `concentration` give the true volume and amounts. A list of portions is in the
   order of the ingredients' numbers, and leaves out those that are absent.
-- The diluent that's quoted reaches the target and fits in the well, and one unit less wouldn't
-  reach it. For a target above zero, there's a quote whenever the well has liquid, isn't past the
-  target yet and has room to get there.
-- No index is out of range, and no arithmetic on a volume or an amount overflows.
+- The diluent that's quoted reaches the target, if it has none of the ingredient itself. It fits in
+  the well, and one unit less wouldn't reach the target.
+- For a target above zero, there's a quote whenever the well has liquid and room to get there,
+  unless it's already weaker: it would meet the target with a unit less of liquid.
+
+**Every call**
+- No index is out of range, and no arithmetic on a volume or an amount overflows. The division
+  behind a sample volume is the exception: it's checked at run time.
 
 ## What's only tested
-- The reason that a transfer or a reading gives for a refusal, and the numbers in an overdraw or an
-  overflow.
+- The reason that a transfer or a reading gives for a refusal.
+- The well and the numbers in an overdraw or an overflow, except in a normalization's.
 - Which reason a normalization gives for plates that a copy would refuse.
 - That the message for a bad format gives the limit.
 - The C++ header, by the programs in hosts/cpp/ and by test/hosts.sh. That includes its refusal to
@@ -213,9 +223,6 @@ which also checks that the claims say what was meant. Short ones include missing
 volumes. Long ones have six ingredients, and wells that hold up to about 2^55. Generated
 normalizations and their previews are compared with it too, and reach every kind of line and refusal.
 Their destinations are both empty and loaded.
-
-Three things are checked at run time: that the step number doesn't pass 64 bits, that the division
-behind a sample volume gives an answer, and that a plate's pairs don't use the waste.
 
 ## Time and memory
 Running out of memory ends the process.
