@@ -1,12 +1,7 @@
 # Notes
 
 ## Open questions
-1. **What should become of a loaded destination that has no room for its sample within the final
-   volume?** Say it holds 76, the sample volume is 25 and the final volume is 100. The ticket
-   doesn't list that as a refusal, but the well would end at 101, which breaks rule 9. So the call
-   is still refused as not empty, and names that well. If the final volume is also over the well's
-   capacity, it's an overflow, as the ticket says. Would you rather have that pair skipped, or made
-   above the final volume?
+None.
 
 ## Rules that must always hold
 1. A transfer never changes the total volume, or the total of any ingredient, across the wells and
@@ -32,6 +27,7 @@
     history.
 13. A normalization whose destinations are all empty gives just what it gave before a destination
     could be loaded.
+14. A pair that's too full moves nothing, and stops no other pair.
 
 ## Other rules
 - A plate needs a row, a column and a capacity of at least 1. Its dead volume is anything from 0 to
@@ -81,5 +77,9 @@
   diluent. So as a sample it's skipped as empty, or if it was loaded, as too weak.
 - A loaded destination is refused if it or the diluent well had any of the ingredient before the
   call, even if it needs no more diluent, or earlier tips take the last of that ingredient away.
+  The refusal names the diluent well only if the destination has no fault of its own.
+- A pair is skipped as too full if what its destination holds and its sample volume come to more
+  than the final volume. A later pair may use that destination. But a pair that comes after the one
+  that fills it is refused as not empty, even if it would have been too full.
 - If rounding leaves the diluent as strong as the target partway through a normalization, that's no
   refusal. A later sample that needs diluent is skipped as too strong.
