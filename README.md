@@ -112,8 +112,8 @@ A destination may be loaded with buffer first, so long as neither it nor the dil
 the ingredient. It may have other ingredients. All that it holds, including its dead volume, counts
 as diluent, and the tip brings only what's still missing. That's the line's diluent volume, and may
 be 0. With a final volume of 100 and a sample volume of 25, a well that holds 30 gets 45 of diluent,
-and one that holds 75 gets none. One that holds 76 would end above the final volume, and is refused,
-so leave room for your weakest sample.
+and one that holds 75 gets none. One that holds 76 would end above the final volume, so that pair
+is skipped, and a later pair may use the well.
 
 A pair is skipped, and moves nothing, for the first of these reasons that applies:
 
@@ -123,6 +123,7 @@ A pair is skipped, and moves nothing, for the first of these reasons that applie
 | `too_weak` | `diluent_needed` would refuse it as already weaker |
 | `too_strong` | No sample volume of 1 or more would do |
 | `too_little` | Its sample volume isn't within reach |
+| `too_full` | What its destination holds and its sample volume are more than the final volume |
 
 The other pairs are made in one transfer, each as a move of diluent and then a move of sample. That
 takes one step number, even if nothing moves. The first of these that applies refuses the whole call:
@@ -130,13 +131,13 @@ takes one step number, even if nothing moves. The first of these that applies re
 2. `bad_target`, which includes a final volume under 1.
 3. `no_such_well`, for the diluent well.
 4. `diluent_too_strong`, if it's as strong as the target, or stronger, before the call.
-5. Then, pair by pair, `no_such_well` for its sample or its destination and, unless it's skipped:
+5. Then, pair by pair, `no_such_well` for its sample or its destination and, unless it's skipped for
+   one of the first four reasons:
    - `destination_not_empty`, if an earlier pair fills that well. Also if it held liquid before the
      call, and either it's the diluent well, or it or the diluent well had any of the ingredient.
    - `overflow`, if the final volume is over the destination's capacity.
-   - `destination_not_empty`, if what it holds and the sample volume are more than the final volume.
    - `overdraw`, if the missing diluent is out of reach, with what the earlier pairs left as
-     available.
+     available. A pair that's too full needs none.
 
 ## What's proved
 The proofs are of the calls in plates.stet, for any arguments. They stop there, before the C++

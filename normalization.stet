@@ -21,7 +21,7 @@ pub data WellPair { sample: Well, destination: Well }
 pub data Recipe { diluent: Well, ingredient: Ingredient, target: Concentration, volume: Int }
 
 // Why a pair moves nothing.
-pub type Skip = empty | too_weak | too_strong | too_little
+pub type Skip = empty | too_weak | too_strong | too_little | too_full
 
 // What the tips bring to a destination, on top of what it already held. `concentration` is what it
 // really ends at, once the tips round.
@@ -110,7 +110,10 @@ fn work_pair(
 
   // A well that has too much diluent already would end above the final volume.
   diluent_volume = recipe.volume - sample_volume - loaded
-  if diluent_volume < 0 { fail :destination_not_empty(well) }
+  if diluent_volume < 0 {
+    return PairLine { sample: pair.sample, destination: well, outcome: :skipped(:too_full) }
+  }
+
   if diluent_volume > diluent_in_reach {
     fail :overdraw(Shortfall {
       well: recipe.diluent,

@@ -42,13 +42,19 @@ spec fn Job.sample_volume(self, sample: Well, earlier: [PairLine]) -> Int {
   )
 }
 
-spec fn Job.reason_to_skip(self, sample: Well, earlier: [PairLine]) -> Skip? {
+spec fn Job.fault_of_sample(self, sample: Well, earlier: [PairLine]) -> Skip? {
   held = @left_in(sample, earlier)
   if held.volume == 0 { return :empty }
   if is_within(held.amount, held.volume - 1, @recipe.target) { return :too_weak }
   if @sample_volume(sample, earlier) < 1 { return :too_strong }
   if @sample_volume(sample, earlier) > @within_reach(sample, earlier) { return :too_little }
   none
+}
+
+spec fn Job.reason_to_skip(self, sample: Well, well: Well, earlier: [PairLine]) -> Skip? {
+  if @fault_of_sample(sample, earlier) is some(reason) { return reason }
+  undiluted = @liquids.volume(:well(well)) + @sample_volume(sample, earlier)
+  if undiluted > @recipe.volume { :too_full } else { none }
 }
 
 spec fn fills(lines: [PairLine], well: Well) -> Bool {
@@ -76,14 +82,14 @@ spec fn Job.may_fill(self, well: Well) -> Bool {
 spec fn Job.pair_problem(self, sample: Well, well: Well, earlier: [PairLine]) -> Problem? {
   if format_at(@formats, sample) is none { return :no_such_well(sample) }
   format = format_at(@formats, well) else return :no_such_well(well)
-  if @reason_to_skip(sample, earlier) is not none { return none }
+  if @fault_of_sample(sample, earlier) is not none { return none }
   if not @may_fill(well) or fills(earlier, well) { return :destination_not_empty(well) }
   if @recipe.volume > format.capacity {
     return :overflow(Shortfall { well, wanted: @recipe.volume, available: format.capacity })
   }
 
   undiluted = @liquids.volume(:well(well)) + @sample_volume(sample, earlier)
-  if undiluted > @recipe.volume { return :destination_not_empty(well) }
+  if undiluted > @recipe.volume { return none }
 
   wanted = @recipe.volume - undiluted
   available = @within_reach(@recipe.diluent, earlier)
@@ -103,8 +109,8 @@ spec fn Job.share(self, from: Well, volume: Int, earlier: [PairLine]) -> Int {
 spec fn Job.is_right(self, line: PairLine, earlier: [PairLine]) -> Bool {
   opaque
   @pair_problem(line.sample, line.destination, earlier) is none and match line.outcome {
-    :skipped(reason) => @reason_to_skip(line.sample, earlier) == reason
-    :made(mix) => @reason_to_skip(line.sample, earlier) is none
+    :skipped(reason) => @reason_to_skip(line.sample, line.destination, earlier) == reason
+    :made(mix) => @reason_to_skip(line.sample, line.destination, earlier) is none
       and mix.sample_volume == @sample_volume(line.sample, earlier)
       and @liquids.volume(:well(line.destination)) + mix.diluent_volume + mix.sample_volume
         == @recipe.volume

@@ -333,7 +333,7 @@ spec fn Stack.has_kept_load(self, before: Stack, well: Well) -> Bool {
 
 // Brings each pair's sample to the recipe's strength and volume in its destination, as a single
 // transfer. What a destination already holds counts as diluent. It skips a pair whose sample can't
-// get there.
+// get there, or wouldn't fit within the final volume.
 export fn Stack.normalize(edit self, pairs: [WellPair], recipe: Recipe) -> Normalization
     fails Problem {
   spec before = old self

@@ -475,14 +475,15 @@ fn Model.normalize(edit self, pairing: Pairing, recipe: Recipe) -> Normalization
       fail :overflow(Shortfall { well: destination, wanted: recipe.volume, available })
     }
 
-    diluent_volume = max(recipe.volume - sample_volume - held, 0)
+    if held + sample_volume > recipe.volume {
+      lines.push(PairLine { sample, destination, outcome: :skipped(:too_full) })
+      continue
+    }
+
+    diluent_volume = recipe.volume - sample_volume - held
     for (from, volume) in [(recipe.diluent, diluent_volume), (sample, sample_volume)] {
       _ = scratch.draw(from, volume)
       moves.push(Move { from, to: :well(destination), volume })
-    }
-
-    if held + diluent_volume + sample_volume != recipe.volume {
-      fail :destination_not_empty(destination)
     }
 
     ended = @transferred(moves).wells[destination]
@@ -658,7 +659,7 @@ test "normalizations into loaded wells agree with the model, at any scale" (seed
 
 test "generated normalizations reach loaded wells, and each of their refusals" {
   happened = normalize_into_loaded_wells(1, each(1, 1 << 49), 100)
-  for word in ["topped_up", "destination_not_empty", "overflow", "overdraw"] {
+  for word in ["topped_up", "too_full", "destination_not_empty", "overflow", "overdraw"] {
     expect happened.has(word)
   }
 }

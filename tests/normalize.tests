@@ -420,9 +420,68 @@ test "an overflow gives the final volume and the capacity, however much the well
   expect normalize(edit stack, into_a1, Recipe { ..to_100, volume: 201 }) fails :overflow(over)
 }
 
-test "a well that would end above the final volume is refused" {
-  var stack = loaded_stack(each(76, 100, 101, 176, 200))
-  expect normalize(edit stack, into_a1, to_100) fails :destination_not_empty(at(1, "A1"))
+test "a well that would end above the final volume is too full, and the call takes a step" {
+  held = each(76, 100, 101, 150, 176, 200)
+  var stack = loaded_stack(held)
+  done = normalize(edit stack, into_a1, to_100)
+  expect done.step == 4 and texts(done.lines) == ["too_full"]
+  expect [at(0, "A1"), at(1, "A1"), trough].map(well => volume_in(stack, well)) == [100, held, 1000]
+}
+
+test "any other reason to skip a pair comes before too full" {
+  (amount, held, reason) =
+    each((1000, 30, "too_little"), (900, 30, "too_weak"), (100_100, 150, "too_strong"))
+  var stack = loaded_stack(held)
+  stack.fill(at(0, "B1"), 100, dyed(amount))
+  expect texts(normalize(edit stack, [pair("B1", "A1"), pair("C1", "A1")], to_100).lines)
+    == [reason, "empty"]
+}
+
+// Three destinations hold 30 each. The sample in B1 is so weak that it would take 71.
+fn stack_with_a_weak_sample() -> Stack {
+  var stack = loaded_stack(30)
+  for (name, amount) in [("B1", 1400), ("C1", 1420)] {
+    stack.fill(at(0, name), 100, dyed(amount))
+    stack.fill(at(1, name), 30, [])
+  }
+
+  stack
+}
+
+test "a weak sample stops no other pair, in a list or on a plate" {
+  var stack = stack_with_a_weak_sample()
+  before = copy stack
+  is_whole_plate = each(false, true)
+  lines = if is_whole_plate {
+    previewed = stack.preview_normalize_plate(0, 1, :all, :all, to_100)
+    expect stack.normalize_plate(0, 1, :all, :all, to_100).lines == previewed
+    previewed
+  } else {
+    normalize(edit stack, ["A1", "B1", "C1"].map(name => pair(name, name)), to_100).lines
+  }
+
+  expect lines.size == if is_whole_plate { 96 } else { 3 }
+  expect texts(lines[..3]) == ["25 + 45, 1000 in 100", "too_full", "70 + 0, 994 in 100"]
+  expect lines[3..].all(line => line.outcome == :skipped(:empty))
+  expect volume_in(stack, trough) == 955
+  for well in [at(0, "B1"), at(1, "B1")] {
+    expect stack.contents(:well(well)) == before.contents(:well(well))
+    expect stack.history_of(well) == before.history_of(well)
+  }
+}
+
+test "a later pair may use a destination that was too full" {
+  var stack = stack_with_a_weak_sample()
+  pairs = [pair("A1", "A1"), pair("B1", "B1"), pair("C1", "C1"), pair("A1", "B1")]
+  expect texts(normalize(edit stack, pairs, to_100).lines)
+    == ["25 + 45, 1000 in 100", "too_full", "70 + 0, 994 in 100", "25 + 45, 1000 in 100"]
+  expect volume_in(stack, trough) == 910
+}
+
+test "a well that an earlier pair fills is not empty, even to a pair that would be too full" {
+  var stack = stack_with_a_weak_sample()
+  pairs = [pair("A1", "B1"), pair("B1", "B1")]
+  expect normalize(edit stack, pairs, to_100) fails :destination_not_empty(at(1, "B1"))
 }
 
 // The first tip's 0.75 of dye rounds to 1, which leaves the trough plain.

@@ -22,6 +22,7 @@ static const char *reason(Skip skip) {
     case Skip::too_weak: return "too weak";
     case Skip::too_strong: return "too strong";
     case Skip::too_little: return "too little";
+    case Skip::too_full: return "too full";
   }
   return "";
 }

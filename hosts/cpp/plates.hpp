@@ -117,6 +117,7 @@ enum class Skip {
   too_weak = plates_Skip_too_weak,
   too_strong = plates_Skip_too_strong,
   too_little = plates_Skip_too_little,
+  too_full = plates_Skip_too_full,
 };
 
 // Just one of `skipped` and `made` has a value.

@@ -300,7 +300,8 @@ void a_loaded_destination_gets_only_the_missing_diluent() {
   stack.fill(a1, 100, {{dye, 4000}});
   stack.fill(a2, 30, {{salt, 600}});
   stack.fill(a3, 76);
-  EXPECT_REFUSED(stack.normalize({{a1, a3}}, trough, dye, {10, 1}, 100), destination_not_empty);
+  PairLine line = stack.normalize({{a1, a3}}, trough, dye, {10, 1}, 100).lines.at(0);
+  EXPECT(line.skipped == Skip::too_full && stack.contents(a3).volume == 76);
 
   Mix mix = stack.normalize({{a1, a2}}, trough, dye, {10, 1}, 100).lines.at(0).made.value();
   EXPECT(mix.sample_volume == 25 && mix.diluent_volume == 45);
