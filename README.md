@@ -134,7 +134,9 @@ takes one step number, even if nothing moves. The first of these that applies re
 5. Then, pair by pair, `no_such_well` for its sample or its destination and, unless it's skipped for
    one of the first four reasons:
    - `destination_not_empty`, if an earlier pair fills that well. Also if it held liquid before the
-     call, and either it's the diluent well, or it or the diluent well had any of the ingredient.
+     call, and either it's the diluent well, or it had any of the ingredient.
+   - `diluent_has_ingredient`, if it held liquid before the call, and the diluent well had any of
+     the ingredient. This names the diluent well.
    - `overflow`, if the final volume is over the destination's capacity.
    - `overdraw`, if the missing diluent is out of reach, with what the earlier pairs left as
      available. A pair that's too full needs none.

@@ -51,11 +51,15 @@ fn measure(sample: Concentration, within_reach: Int, diluent: Concentration, rec
   volume
 }
 
-// Whether the liquid in a destination can stand in for some of the diluent.
-fn counts_as_diluent(liquids: Liquids, well: Well, recipe: Recipe) -> Bool {
-  well != recipe.diluent
-    and liquids.amount(:well(well), recipe.ingredient) == 0
-    and liquids.amount(:well(recipe.diluent), recipe.ingredient) == 0
+// Fails unless the liquid in a loaded destination can stand in for some of the diluent.
+fn check_load(liquids: Liquids, well: Well, recipe: Recipe) fails Problem {
+  if well == recipe.diluent or liquids.amount(:well(well), recipe.ingredient) > 0 {
+    fail :destination_not_empty(well)
+  }
+
+  if liquids.amount(:well(recipe.diluent), recipe.ingredient) > 0 {
+    fail :diluent_has_ingredient(recipe.diluent)
+  }
 }
 
 spec fn Job.is_tracked_by(self, forecast: Forecast, filled: Set<Well>, lines: [PairLine]) -> Bool {
@@ -100,9 +104,8 @@ fn work_pair(
   }
 
   loaded = liquids.volume(:well(well))
-  if filled.has(well) or (loaded > 0 and not counts_as_diluent(liquids, well, recipe)) {
-    fail :destination_not_empty(well)
-  }
+  if filled.has(well) { fail :destination_not_empty(well) }
+  if loaded > 0 { check_load(liquids, well, recipe) }
 
   if recipe.volume > capacity {
     fail :overflow(Shortfall { well, wanted: recipe.volume, available: capacity })

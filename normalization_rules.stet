@@ -71,11 +71,10 @@ spec fn Job.recipe_problem(self) -> Problem? {
   none
 }
 
-// Whether a well held nothing, or only liquid that counts as diluent.
+// Whether a well held nothing, or isn't the diluent well and had none of the ingredient.
 spec fn Job.may_fill(self, well: Well) -> Bool {
   held = held_in(@liquids, well, @recipe.ingredient)
-  diluent = held_in(@liquids, @recipe.diluent, @recipe.ingredient)
-  held.volume == 0 or (held.amount == 0 and diluent.amount == 0 and well != @recipe.diluent)
+  held.volume == 0 or (held.amount == 0 and well != @recipe.diluent)
 }
 
 // The first reason to refuse the call at this pair.
@@ -84,6 +83,10 @@ spec fn Job.pair_problem(self, sample: Well, well: Well, earlier: [PairLine]) ->
   format = format_at(@formats, well) else return :no_such_well(well)
   if @fault_of_sample(sample, earlier) is not none { return none }
   if not @may_fill(well) or fills(earlier, well) { return :destination_not_empty(well) }
+  if @liquids.volume(:well(well)) > 0 and @diluent([]).amount > 0 {
+    return :diluent_has_ingredient(@recipe.diluent)
+  }
+
   if @recipe.volume > format.capacity {
     return :overflow(Shortfall { well, wanted: @recipe.volume, available: format.capacity })
   }

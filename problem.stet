@@ -21,6 +21,7 @@ pub type Problem =
   | already_weaker
   | diluent_too_strong
   | destination_not_empty(Well)
+  | diluent_has_ingredient(Well)
 
 Problem is Shown {
   fn text(self) -> Text {
@@ -37,10 +38,13 @@ Problem is Shown {
       :mismatched_plates => "neither plate's rows or columns are a multiple of the other's"
       :bad_offset => "the denser plate has no lane at that offset"
       :empty_well => "an empty well has no concentration"
-      :bad_target => "a target needs a positive amount and a positive volume"
+      :bad_target => "a target's amount and volume, and any final volume, have to be positive"
       :already_weaker => "the well is already weaker than the target"
       :diluent_too_strong => "the diluent is as strong as the target, or stronger"
-      :destination_not_empty(well) => "{well} already has liquid, or an earlier pair fills it"
+      :destination_not_empty(well) =>
+        "{well} already has the ingredient, is the diluent well, or is filled by an earlier pair"
+      :diluent_has_ingredient(well) =>
+        "the diluent well at {well} has the ingredient, so a destination can't be loaded first"
     }
   }
 }

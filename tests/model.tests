@@ -463,11 +463,14 @@ fn Model.normalize(edit self, pairing: Pairing, recipe: Recipe) -> Normalization
     }
 
     held = @wells[destination].volume
-    has_ingredient =
-      [destination, recipe.diluent].any(well => @wells[well].amount_of(recipe.ingredient) > 0)
+    has_ingredient = @wells[destination].amount_of(recipe.ingredient) > 0
     if (held > 0 and (has_ingredient or destination == recipe.diluent))
         or moves.any(move => move.to == :well(destination)) {
       fail :destination_not_empty(destination)
+    }
+
+    if held > 0 and @wells[recipe.diluent].amount_of(recipe.ingredient) > 0 {
+      fail :diluent_has_ingredient(recipe.diluent)
     }
 
     available = @formats[destination.plate].capacity
@@ -527,6 +530,7 @@ fn Bench.compare_normalization(edit self, pairing: Pairing, recipe: Recipe) -> L
         :overflow(_) => "overflow"
         :diluent_too_strong => "diluent_too_strong"
         :destination_not_empty(_) => "destination_not_empty"
+        :diluent_has_ingredient(_) => "diluent_has_ingredient"
         :no_such_well(_) => "no_such_well"
         :bad_target => "bad_target"
         else => "plates"
@@ -593,6 +597,7 @@ test "normalizations agree with the model, at any scale" (seed: u64) {
   _ = normalize_at_random(seed, each(1, 1_000_000, 1 << 49), 20)
 }
 
+// The two that need a loaded destination are reached further down.
 test "generated normalizations reach every kind of line and refusal" {
   expect normalize_at_random(1, 1, 500).keys().sorted() == [
     "bad_target", "destination_not_empty", "diluent_too_strong", "diluted", "empty", "neat",
@@ -659,7 +664,8 @@ test "normalizations into loaded wells agree with the model, at any scale" (seed
 
 test "generated normalizations reach loaded wells, and each of their refusals" {
   happened = normalize_into_loaded_wells(1, each(1, 1 << 49), 100)
-  for word in ["topped_up", "too_full", "destination_not_empty", "overflow", "overdraw"] {
+  expect happened.has("topped_up") and happened.has("too_full")
+  for word in ["destination_not_empty", "diluent_has_ingredient", "overflow", "overdraw"] {
     expect happened.has(word)
   }
 }

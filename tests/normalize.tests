@@ -134,7 +134,7 @@ test "each fault refuses the whole call, and an empty list takes a step" {
   expect normalize(edit stack, [first], recipe_for(per(5, 1), 100)) fails :diluent_too_strong
   over = Shortfall { well: at(1, "A1"), wanted: 201, available: 200 }
   expect normalize(edit stack, [first], Recipe { ..recipe, volume: 201 }) fails :overflow(over)
-  expect normalize(edit stack, [pair("A1", "A2")], recipe) fails :destination_not_empty(at(1, "A2"))
+  expect normalize(edit stack, [pair("A1", "A2")], recipe) fails :diluent_has_ingredient(trough)
   expect normalize(edit stack, [first, first], recipe) fails :destination_not_empty(at(1, "A1"))
   expect normalize(edit stack, [first, pair("A3", "I1")], recipe) fails :no_such_well(at(1, "I1"))
   expect normalize(edit stack, [], recipe) == Normalization { step: 4, lines: [] }
@@ -206,6 +206,7 @@ test "a refusal is for the first reason that applies" {
   stack.fill(trough, 110, dyed(550))
   stack.fill(at(0, "A1"), 100, dyed(10_000))
   stack.fill(at(1, "A2"), 1, [])
+  stack.fill(at(1, "A4"), 1, dyed(1))
   nowhere = at(3, "A1")
 
   // Each of these mends one fault, and leaves the rest.
@@ -220,8 +221,10 @@ test "a refusal is for the first reason that applies" {
   expect stack.preview_normalize([first, last], recipe) fails :no_such_well(first.sample)
   first = pair("A1", "J1")
   expect stack.preview_normalize([first, last], recipe) fails :no_such_well(first.destination)
+  first = pair("A1", "A4")
+  expect stack.preview_normalize([first, last], recipe) fails :destination_not_empty(at(1, "A4"))
   first = pair("A1", "A2")
-  expect stack.preview_normalize([first, last], recipe) fails :destination_not_empty(at(1, "A2"))
+  expect stack.preview_normalize([first, last], recipe) fails :diluent_has_ingredient(trough)
   first = pair("A1", "A1")
   expect stack.preview_normalize([first, last], recipe) fails :overflow(_)
   recipe.volume = 200
@@ -233,7 +236,14 @@ test "a refusal is for the first reason that applies" {
 expect describe(:diluent_too_strong) == "the diluent is as strong as the target, or stronger"
 
 expect describe(:destination_not_empty(at(1, "A2")))
-  == "plate 1, row 0, column 1 already has liquid, or an earlier pair fills it"
+  == "plate 1, row 0, column 1 already has the ingredient, is the diluent well, "
+    + "or is filled by an earlier pair"
+
+expect describe(:diluent_has_ingredient(trough))
+  == "the diluent well at plate 2, row 0, column 0 has the ingredient, "
+    + "so a destination can't be loaded first"
+
+expect describe(:bad_target).contains("final volume")
 
 test "an empty diluent well serves for a sample that needs none" {
   var stack = new_stack()
@@ -396,14 +406,33 @@ test "only the missing diluent has to be within reach" {
   expect done.step == 5 and texts(done.lines) == ["25 + 45, 1000 in 100"]
 }
 
-test "a loaded well is refused if it or the trough has the ingredient" {
-  (in_destination, in_trough) = each((1, 0), (0, 1))
+fn stack_with_a_dyed_trough(in_trough: Int) -> Stack {
   var stack = new_stack()
   stack.fill(trough, 1000, dyed(in_trough))
   stack.fill(at(0, "A1"), 100, dyed(4000))
-  stack.fill(at(1, "A1"), 30, dyed(in_destination))
+  stack
+}
+
+test "a loaded well is refused if it or the trough has the ingredient, and the reason says which" {
+  (in_destination, in_trough, problem) = each(
+    (1, 0, Problem.destination_not_empty(at(1, "A1"))),
+    (1, 1, Problem.destination_not_empty(at(1, "A1"))),
+    (0, 1, Problem.diluent_has_ingredient(trough)),
+  )
+
+  var stack = stack_with_a_dyed_trough(in_trough)
+  stack.fill(at(1, "A1"), each(30, 76, 150), dyed(in_destination))
   recipe = Recipe { ..to_100, volume: each(100, 201) }
-  expect normalize(edit stack, into_a1, recipe) fails :destination_not_empty(at(1, "A1"))
+  expect normalize(edit stack, into_a1, recipe) fails problem
+  expect stack.preview_normalize_plate(0, 1, :all, :all, recipe) fails problem
+  expect stack.normalize_plate(0, 1, :all, :all, recipe) fails problem
+}
+
+test "dye in the trough isn't blamed for an empty well, or one that's at fault itself" {
+  var stack = stack_with_a_dyed_trough(1)
+  into_trough = WellPair { sample: at(0, "A1"), destination: trough }
+  expect normalize(edit stack, [into_trough], to_100) fails :destination_not_empty(trough)
+  expect texts(normalize(edit stack, into_a1, to_100).lines) == ["24 + 76, 960 in 100"]
 }
 
 test "a loaded well is refused if an earlier pair fills it, or it's the diluent well" {
@@ -492,7 +521,7 @@ test "a loaded well is refused even if an earlier tip takes the trough's last dy
   stack.fill(at(0, "A1"), 100, dyed(3900))
   stack.fill(at(1, "A2"), 75, [])
   (pairs, recipe) = ([pair("A1", "A1"), pair("A1", "A2")], Recipe { ..to_100, diluent })
-  expect normalize(edit stack, pairs, recipe) fails :destination_not_empty(at(1, "A2"))
+  expect normalize(edit stack, pairs, recipe) fails :diluent_has_ingredient(diluent)
   expect texts(normalize(edit stack, pairs[..1], recipe).lines) == ["25 + 75, 976 in 100"]
 }
 

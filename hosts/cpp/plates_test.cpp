@@ -319,6 +319,12 @@ void a_normalization_says_why_it_is_refused() {
   EXPECT_REFUSED(stack.preview_normalize({}, trough, dye, {10, 1}, least), bad_target);
   EXPECT_REFUSED(stack.normalize({}, trough, dye, {10, 1}, least), bad_target);
 
+  stack.fill(trough, 1, {{dye, 1}});
+  stack.fill(a2, 5);
+  refused = refusal([&] { stack.normalize({{a1, a2}}, trough, dye, {10, 1}, 20); });
+  EXPECT(refused.problem.kind == plates_Problem_diluent_has_ingredient);
+  EXPECT(is_at(refused.problem.diluent_has_ingredient, trough));
+
   Lanes all = Lanes::all();
   int64_t huge = int64_t{1} << 32;
   for (int64_t from : {int64_t{0}, huge}) {
