@@ -1,24 +1,13 @@
 // Tests the library through plates.hpp, as a C++ program calls it.
 #include <atomic>
 #include <cmath>
-#include <cstdio>
-#include <cstdlib>
 #include <limits>
 #include <thread>
 
+#include "expect.hpp"
 #include "plates.hpp"
 
 using namespace plates;
-
-#define EXPECT(condition)                                             \
-  do {                                                                \
-    if (!(condition)) {                                               \
-      std::printf("%s:%d: failed: %s\n", __FILE__, __LINE__, #condition); \
-      std::exit(1);                                                   \
-    }                                                                 \
-  } while (false)
-
-#define EXPECT_REFUSED(call, why) EXPECT(refusal([&] { call; }).problem.kind == plates_Problem_##why)
 
 namespace {
 
@@ -28,17 +17,6 @@ constexpr int64_t least = std::numeric_limits<int64_t>::min();
 constexpr Format plate_96{8, 12, 200, 10};
 constexpr Format no_dead_volume{8, 12, 200, 0};
 constexpr Well a1{0, 0, 0}, a2{0, 0, 1}, a3{0, 0, 2};
-
-template <class Call>
-Refused refusal(Call call) {
-  try {
-    call();
-  } catch (const Refused &refused) {
-    return refused;
-  }
-  std::puts("failed: a call should have been refused");
-  std::exit(1);
-}
 
 // Returns a plate with 100 of salty dye in A1.
 Stack dyed_plate() {
