@@ -20,3 +20,9 @@ shares_with() {
 }
 
 shares_with -O2 -Wl,--no-as-needed $out/libpart.so
+
+# With nothing inlined, the loader gives the shared library the planner's copy of each method.
+shares_with -O0 -Wl,--no-as-needed $out/libpart.so
+
+# As a plugin, which shares no symbol with the planner, and which dlclose could unload.
+shares_with "-O2 -fvisibility=hidden -fno-gnu-unique"
