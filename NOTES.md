@@ -28,6 +28,7 @@ None.
 13. A normalization whose destinations are all empty gives just what it gave before a destination
     could be loaded.
 14. A pair that's too full moves nothing, and stops no other pair.
+15. A stack never gives a wrong answer because another part of the program made or changed it.
 
 ## Other rules
 - A plate needs a row, a column and a capacity of at least 1. Its dead volume is anything from 0 to
@@ -36,7 +37,8 @@ None.
 - A plate that's too large is refused as a bad format, with a message that gives the limit. A
   refused plate uses up no plate number.
 - There's no limit on ingredients, though many of them over a large plate can fill the memory.
-- The planner calls plates.hpp, and never the generated C header, where rule 8 can't be kept.
+- The planner calls plates.hpp, and never the generated C header, where rules 8 and 15 can't be
+  kept.
 - An ingredient's amount has a unit of its own, such as femtomoles in a volume of nanoliters, and
   isn't a part of the volume. Plain diluent is volume with no ingredients.
 - In one transfer, every tip draws before any dispenses. So liquid that arrives in a transfer can't

@@ -37,6 +37,44 @@ Put your own file in place of demo.cpp. hosts/cpp/plates.hpp wraps the generated
 out/plates.h, which a program without exceptions can use directly. If you do, set each field by
 name, since a place and a choice of lanes both begin with a `kind`.
 
+## Sharing a stack
+A planner and its own shared libraries can each link the archive, and pass stacks to one another, by
+reference or by value. Whichever part makes, changes or reads a stack, the answers are those of a
+single program.
+
+```cpp
+// load.cpp, in the shared library
+#include "plates.hpp"
+void load(plates::Stack &stack) {
+  for (int n = 0; n < 96; n++) stack.fill({0, n % 8, n / 8}, 150, {{1, 1500}});
+}
+```
+```cpp
+// main.cpp, in the planner
+#include <iostream>
+#include "plates.hpp"
+void load(plates::Stack &stack);
+
+int main() {
+  plates::Stack stack;
+  stack.add_plate({8, 12, 200, 10});
+  load(stack);
+  std::cout << stack.contents({0, 0, 0}).volume << "\n";  // 150
+}
+```
+```sh
+flags="-std=c++17 -O2 -iquote out -iquote hosts/cpp -pthread"
+c++ $flags -fPIC -shared load.cpp out/libplates.a -o out/libload.so
+c++ $flags main.cpp out/libload.so out/libplates.a -o out/planner
+```
+
+- Build every part with the same plates.hpp and the same out/. Before glibc 2.34, code that's
+  compiled with `-fPIC` also needs `-ldl`.
+- A stack's calls run in the part that made it. So once a shared library has made a stack, it stays
+  loaded, even after `dlclose`.
+- This needs plates.hpp. The C header's own `plates_Stack` gives wrong answers if it's passed between
+  two parts that each link the archive.
+
 ## The calls
 Volumes and amounts are whole numbers in units that you choose. Choose small ones, such as
 nanoliters and femtomoles, since each tip's share is rounded to a whole unit. Plates, rows and

@@ -2,6 +2,7 @@
 // plates::Refused where the library refuses a call. plates.h says what each call does.
 #pragma once
 
+#include <atomic>
 #include <cstdint>
 #include <optional>
 #include <stdexcept>
@@ -9,6 +10,10 @@
 #include <type_traits>
 #include <utility>
 #include <vector>
+
+#if __has_include(<dlfcn.h>)
+#include <dlfcn.h>
+#endif
 
 // Otherwise the C types have hidden visibility, and g++ warns of every class that holds one.
 #ifndef STET_HIDES_NOTHING
@@ -169,6 +174,47 @@ inline std::string describe(const plates_Problem &problem) {
   return {text.value.data, text.value.size};
 }
 
+// A program and its shared libraries may each link a copy of libplates.a. Each copy hashes with a
+// seed of its own, and so can't find what another put in a stack. So a stack keeps these calls of
+// the copy that made it, and uses no others. Any copy can free a result, which is just from malloc.
+struct Calls {
+  decltype(&plates_Stack_new) make = plates_Stack_new;
+  decltype(&plates_drop_Stack) drop = plates_drop_Stack;
+  decltype(&plates_Stack_add_plate) add_plate = plates_Stack_add_plate;
+  decltype(&plates_Stack_fill) fill = plates_Stack_fill;
+  decltype(&plates_Stack_transfer) transfer = plates_Stack_transfer;
+  decltype(&plates_Stack_transfer_all) transfer_all = plates_Stack_transfer_all;
+  decltype(&plates_Stack_transfer_column) transfer_column = plates_Stack_transfer_column;
+  decltype(&plates_Stack_copy_plate) copy_plate = plates_Stack_copy_plate;
+  decltype(&plates_Stack_normalize) normalize = plates_Stack_normalize;
+  decltype(&plates_Stack_preview_normalize) preview_normalize = plates_Stack_preview_normalize;
+  decltype(&plates_Stack_normalize_plate) normalize_plate = plates_Stack_normalize_plate;
+  decltype(&plates_Stack_preview_normalize_plate) preview_normalize_plate =
+      plates_Stack_preview_normalize_plate;
+  decltype(&plates_Stack_contents) contents = plates_Stack_contents;
+  decltype(&plates_Stack_concentration) concentration = plates_Stack_concentration;
+  decltype(&plates_Stack_diluent_needed) diluent_needed = plates_Stack_diluent_needed;
+  decltype(&plates_Stack_history_of) history_of = plates_Stack_history_of;
+  decltype(&plates_Stack_contributors) contributors = plates_Stack_contributors;
+};
+
+// Returns the calls of the copy that this file is linked with. It's static, or the loader could
+// merge one copy's with another's.
+static inline const Calls *calls_of_this_copy() {
+  static constexpr Calls calls;
+
+  // A stack may outlive the dlclose of the shared library that made it, so that has to stay loaded.
+#if defined __PIC__ && !defined __PIE__ && defined RTLD_NODELETE
+  static std::atomic<bool> is_kept_loaded{false};
+  if (Dl_info file; !is_kept_loaded && dladdr(&calls, &file)) {
+    dlopen(file.dli_fname, RTLD_LAZY | RTLD_NOLOAD | RTLD_NODELETE);
+    is_kept_loaded = true;
+  }
+#endif
+
+  return &calls;
+}
+
 }  // namespace detail
 
 // The call changed nothing. `problem.kind` is one of the plates_Problem_… constants.
@@ -181,44 +227,45 @@ struct Refused : std::runtime_error {
 // Several threads may use the const methods at once, but any other call needs the stack to itself.
 class Stack {
  public:
-  Stack() { plates_Stack_new(&stack_); }
-  ~Stack() { plates_drop_Stack(&stack_); }
-  Stack(Stack &&other) noexcept : Stack() { std::swap(stack_, other.stack_); }
+  Stack() : maker_(detail::calls_of_this_copy()) { maker_->make(&stack_); }
+  ~Stack() { maker_->drop(&stack_); }
+  Stack(Stack &&other) noexcept : Stack() { *this = std::move(other); }
   Stack &operator=(Stack &&other) noexcept {
+    std::swap(maker_, other.maker_);
     std::swap(stack_, other.stack_);
     return *this;
   }
 
-  int64_t add_plate(Format format) { return checked(plates_Stack_add_plate(&stack_, &format)).ok; }
+  int64_t add_plate(Format format) { return checked(maker_->add_plate(&stack_, &format)).ok; }
 
   int64_t fill(Well well, Whole volume, const std::vector<Portion> &portions = {}) {
-    return checked(plates_Stack_fill(&stack_, &well, volume, {portions.data(), portions.size()})).ok;
+    return checked(maker_->fill(&stack_, &well, volume, {portions.data(), portions.size()})).ok;
   }
 
   int64_t transfer(Well from, Place to, Whole volume) {
-    return checked(plates_Stack_transfer(&stack_, &from, &to, volume)).ok;
+    return checked(maker_->transfer(&stack_, &from, &to, volume)).ok;
   }
 
   int64_t transfer_all(const std::vector<Move> &moves) {
     std::vector<plates_Move> plain;
     plain.reserve(moves.size());
     for (const Move &move : moves) plain.push_back({move.from, move.to, move.volume});
-    return checked(plates_Stack_transfer_all(&stack_, {plain.data(), plain.size()})).ok;
+    return checked(maker_->transfer_all(&stack_, {plain.data(), plain.size()})).ok;
   }
 
   int64_t transfer_column(Column from, Column to, Lanes rows, Whole volume) {
-    return checked(plates_Stack_transfer_column(&stack_, &from, &to, &rows, volume)).ok;
+    return checked(maker_->transfer_column(&stack_, &from, &to, &rows, volume)).ok;
   }
 
   int64_t copy_plate(Whole from, Whole to, Lanes rows, Lanes columns, Whole volume) {
-    return checked(plates_Stack_copy_plate(&stack_, from, to, &rows, &columns, volume)).ok;
+    return checked(maker_->copy_plate(&stack_, from, to, &rows, &columns, volume)).ok;
   }
 
   Normalization normalize(const std::vector<WellPair> &pairs, Well diluent, Whole ingredient,
                           Concentration target, Whole volume) {
     std::vector<plates_WellPair> plain(pairs.begin(), pairs.end());
     plates_Recipe recipe{diluent, ingredient, target, volume};
-    auto done = checked(plates_Stack_normalize(&stack_, {plain.data(), plain.size()}, &recipe)).ok;
+    auto done = checked(maker_->normalize(&stack_, {plain.data(), plain.size()}, &recipe)).ok;
     return {done.step, detail::take_lines(done.lines)};
   }
 
@@ -227,14 +274,14 @@ class Stack {
                                           Whole volume) const {
     std::vector<plates_WellPair> plain(pairs.begin(), pairs.end());
     plates_Recipe recipe{diluent, ingredient, target, volume};
-    auto lines = plates_Stack_preview_normalize(&stack_, {plain.data(), plain.size()}, &recipe);
+    auto lines = maker_->preview_normalize(&stack_, {plain.data(), plain.size()}, &recipe);
     return detail::take_lines(checked(lines).ok);
   }
 
   Normalization normalize_plate(Whole from, Whole to, Lanes rows, Lanes columns, Well diluent,
                                 Whole ingredient, Concentration target, Whole volume) {
     plates_Recipe recipe{diluent, ingredient, target, volume};
-    auto done = checked(plates_Stack_normalize_plate(&stack_, from, to, &rows, &columns, &recipe)).ok;
+    auto done = checked(maker_->normalize_plate(&stack_, from, to, &rows, &columns, &recipe)).ok;
     return {done.step, detail::take_lines(done.lines)};
   }
 
@@ -242,26 +289,26 @@ class Stack {
                                                 Well diluent, Whole ingredient,
                                                 Concentration target, Whole volume) const {
     plates_Recipe recipe{diluent, ingredient, target, volume};
-    auto lines = plates_Stack_preview_normalize_plate(&stack_, from, to, &rows, &columns, &recipe);
+    auto lines = maker_->preview_normalize_plate(&stack_, from, to, &rows, &columns, &recipe);
     return detail::take_lines(checked(lines).ok);
   }
 
   Contents contents(Place place) const {
-    detail::Owned<plates_Contents> found{checked(plates_Stack_contents(&stack_, &place)).ok,
+    detail::Owned<plates_Contents> found{checked(maker_->contents(&stack_, &place)).ok,
                                          plates_drop_Contents};
     return {found.value.volume, found.value.reachable, detail::to_vector(found.value.portions)};
   }
 
   Concentration concentration(Well well, Whole ingredient) const {
-    return checked(plates_Stack_concentration(&stack_, &well, ingredient)).ok;
+    return checked(maker_->concentration(&stack_, &well, ingredient)).ok;
   }
 
   int64_t diluent_needed(Well well, Whole ingredient, Concentration target) const {
-    return checked(plates_Stack_diluent_needed(&stack_, &well, ingredient, &target)).ok;
+    return checked(maker_->diluent_needed(&stack_, &well, ingredient, &target)).ok;
   }
 
   std::vector<Addition> history_of(Well well) const {
-    detail::Owned<plates_AdditionList> found{checked(plates_Stack_history_of(&stack_, &well)).ok,
+    detail::Owned<plates_AdditionList> found{checked(maker_->history_of(&stack_, &well)).ok,
                                              plates_drop_AdditionList};
     std::vector<Addition> history;
     for (size_t at = 0; at < found.value.size; at++) {
@@ -273,7 +320,7 @@ class Stack {
   }
 
   std::vector<Well> contributors(Well well) const {
-    detail::Owned<plates_WellList> found{checked(plates_Stack_contributors(&stack_, &well)).ok,
+    detail::Owned<plates_WellList> found{checked(maker_->contributors(&stack_, &well)).ok,
                                          plates_drop_WellList};
     return detail::to_vector(found.value);
   }
@@ -286,6 +333,7 @@ class Stack {
     return result;
   }
 
+  const detail::Calls *maker_;
   plates_Stack stack_;
 };
 
