@@ -4,8 +4,10 @@ set -eu
 
 stet build --lib c plates.stet -o dist/c
 
-# This one passes if it compiles.
-c++ -std=c++17 -fsyntax-only -iquote dist/c hosts/cpp/arguments_test.cpp
+# This one passes if it compiles. C++20 has more ways to build a struct.
+for standard in c++17 c++20; do
+  c++ -std=$standard -fsyntax-only -iquote dist/c hosts/cpp/arguments_test.cpp
+done
 
 # Compiles a call with some text in place of its N, and with any flags that follow.
 compile_call() {
