@@ -15,8 +15,9 @@ None.
 6. A well's history has everything that went into the mixture that's there now, and nothing else.
 7. No plate in a stack has more than 1024 rows or 1024 columns, and no smaller one is refused for
    its size.
-8. No call of plates.hpp accepts a floating-point number that's passed to it directly. Such a call
-   doesn't compile, and one with a whole number of any type does.
+8. No call of plates.hpp accepts a floating-point number, or a format, well, column, portion, target
+   or move that was built from one, or from only some of its parts. Such code doesn't compile, and
+   the same with whole numbers of any type does. Assigning to a field isn't covered.
 9. Every destination that a normalization makes holds exactly the final volume, with at most one
    unit of the ingredient more than the target allows. It has the least diluent that would reach
    the target if tips didn't round, counting all that it already held as diluent.

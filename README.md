@@ -35,7 +35,8 @@ To build the library and run the demo, which makes a dilution series and normali
 
 Put your own file in place of demo.cpp. hosts/cpp/plates.hpp wraps the generated C header,
 out/plates.h, which a program without exceptions can use directly. If you do, set each field by
-name, since a place and a choice of lanes both begin with a `kind`.
+name, since a place and a choice of lanes both begin with a `kind`. Nothing there stops a fraction or
+a missing number.
 
 ## Sharing a stack
 A planner and its own shared libraries can each link the archive, and pass stacks to one another, by
@@ -80,14 +81,33 @@ Volumes and amounts are whole numbers in units that you choose. Choose small one
 nanoliters and femtomoles, since each tip's share is rounded to a whole unit. Plates, rows and
 columns count from 0.
 
-A call doesn't compile if it's passed a floating-point number, even 40.0, as a volume, a plate's
-number, an ingredient or a lane's offset. Round it as you mean to, as in `std::llround(part * 100)`.
-Whole-number types such as `int`, `size_t` and `int64_t` all work. A fraction can still be cut off
-where it isn't passed directly to a call of plates.hpp:
-- **Inside braces,** as in the move `{a1, a2, part * 100}`, it's left to the compiler to object, and
-  g++ may only warn. `-Werror=narrowing` makes that an error.
-- **With no warning,** if you assign it to a field, pass it to the C header's own functions, or in
-  C++20 build a struct with parentheses, as `moves.emplace_back(a1, a2, part * 100)` does.
+A call doesn't compile if it's passed a floating-point number, even 40.0. Round it as you mean to, as
+in `std::llround(part * 100)`, and write a target of 2.9 in 1 as `{29, 10}`. Whole-number types such
+as `int`, `size_t` and `int64_t` all work.
+
+The same goes for building any of these, in braces or parentheses, whatever the warning flags. Each
+also needs all of its parts.
+
+| Type | Parts |
+|-|-|
+| `Format` | `{rows, columns, capacity, dead_volume}` |
+| `Well` | `{plate, row, column}` |
+| `Column` | `{plate, column}` |
+| `Portion` | `{ingredient, amount}` |
+| `Concentration`, as for a target | `{amount, volume}` |
+| `Move` | `{from, to, volume}` |
+
+You can read or set a field by that name. Each number is a plain `int64_t`, so **a fraction that you
+assign to a field is cut off,** with no warning. These other ways of writing the six don't compile:
+
+| Doesn't compile | Write instead |
+|-|-|
+| No parts: `Well w;`, `Well w{};`, `{}`, or a member of your own struct that's given no value | `Well w{0, 0, 0};`, or a `std::optional<Well>` |
+| Whatever makes one with no parts: `std::vector<Well>(n)`, `resize(n)`, `Well wells[8];`, a map's `[]` | `std::vector<Well>(n, a1)`, `push_back`, `insert_or_assign`, `at` |
+| Names in the braces: `{.plate = 0, .row = 1, .column = 2}` | `{0, 1, 2}` |
+| Inner braces left out: `Move{0, 1, 2, a2, 50}`, `Well wells[] = {0, 1, 2}` | `Move{{0, 1, 2}, a2, 50}`, `{{0, 1, 2}}` |
+| A part whose class converts to several kinds of number, such as a JSON value | Get an `int64_t` from it first |
+| A C struct, such as a `plates_Well`, in place of one | A `Well`. To keep a refusal's `problem` and pass on its well, use `auto` |
 
 | Call | What it does |
 |-|-|
@@ -256,8 +276,8 @@ don't use the waste. No test has failed one.
 - The well and the numbers in an overdraw or an overflow, except in a normalization's.
 - Which reason a normalization gives for plates that a copy would refuse.
 - That the message for a bad format gives the limit.
-- The C++ header, by the programs in hosts/cpp/ and by test/hosts.sh. That includes its refusal to
-  compile a floating-point argument.
+- The C++ header, by the programs in hosts/cpp/ and the scripts in test/. That includes sharing a
+  stack, and the refusal to compile a floating-point number or a missing part.
 
 Besides the worked examples, generated protocols are compared with a plain model after every step,
 which also checks that the claims say what was meant. Short ones include missing wells and negative

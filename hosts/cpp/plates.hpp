@@ -23,13 +23,6 @@
 
 namespace plates {
 
-using Format = plates_Format;    // {rows, columns, capacity, dead_volume}
-using Well = plates_Well;        // {plate, row, column}, all counted from 0
-using Portion = plates_Portion;  // {ingredient, amount}
-using Column = plates_Column;    // {plate, column}
-using Concentration = plates_Concentration;  // {amount, volume}
-using Mix = plates_Mix;  // {sample_volume, diluent_volume, concentration}
-
 namespace detail {
 
 // Only a whole number has a remainder. Unlike std::is_integral, this includes plain enums, and
@@ -45,42 +38,72 @@ inline constexpr bool is_whole<T, std::void_t<decltype(std::declval<T>() % 2)>> 
 // convert to, since C++ would silently cut off the fraction.
 class Whole {
  public:
-  Whole(int64_t number = 0) : number_(number) {}
+  constexpr Whole() : number_(0) {}
 
-  // For a class such as std::atomic<int>, which C++ wouldn't convert twice.
+  template <class T, std::enable_if_t<!std::is_class_v<T> && detail::is_whole<T>, int> = 0>
+  constexpr Whole(T number) : number_(number) {}
+
+  // For a class such as std::atomic<int>, which can't be copied.
   template <class T,
             std::enable_if_t<std::is_class_v<std::decay_t<T>> && detail::is_whole<T>, int> = 0>
-  Whole(T &&number) : number_(std::forward<T>(number)) {}
+  constexpr Whole(T &&number) : number_(std::forward<T>(number)) {}
 
   template <class T, std::enable_if_t<!detail::is_whole<T>, int> = 0>
   Whole(const T &) = delete;  // Round it first, as with std::llround.
 
-  operator int64_t() const { return number_; }
+  constexpr operator int64_t() const { return number_; }
 
  private:
   int64_t number_;
 };
 
-// Place and Lanes wrap C variants. They have constructors, since otherwise the first number in a
-// caller's braces would be taken for the variant's `kind`.
+// These have the int64_t fields of the C structs, but can only be built from a whole number for
+// each. Braces around a C struct would cut off a fraction, and take a missing number as 0. So
+// nothing converts from one, either.
+
+struct Format : plates_Format {
+  constexpr Format(Whole rows, Whole columns, Whole capacity, Whole dead_volume)
+      : plates_Format{rows, columns, capacity, dead_volume} {}
+};
+
+// All three count from 0.
+struct Well : plates_Well {
+  constexpr Well(Whole plate, Whole row, Whole column) : plates_Well{plate, row, column} {}
+};
+
+struct Column : plates_Column {
+  constexpr Column(Whole plate, Whole column) : plates_Column{plate, column} {}
+};
+
+struct Portion : plates_Portion {
+  constexpr Portion(Whole ingredient, Whole amount) : plates_Portion{ingredient, amount} {}
+};
+
+struct Concentration : plates_Concentration {
+  constexpr Concentration(Whole amount, Whole volume) : plates_Concentration{amount, volume} {}
+};
+
+// Place and Lanes stand for C variants. They have constructors, since otherwise the first number in
+// a caller's braces would be taken for the variant's `kind`.
 
 // A well or the waste. A Well converts to one, and so does {plate, row, column}.
-struct Place : plates_Place {
-  Place(Well at) : plates_Place{} {
-    kind = plates_Place_well;
-    well = at;
-  }
+struct Place {
+  // If this weren't a template, Place({plate, row, column}) would be ambiguous.
+  template <class = void>
+  Place(Well at) : well(at) {}
 
   Place(Whole plate, Whole row, Whole column) : Place(Well{plate, row, column}) {}
 
-  // Without this, Place({plate, row, column}) would be ambiguous.
-  Place(const int64_t (&at)[3]) : Place(at[0], at[1], at[2]) {}
-
   static Place waste() {
-    Place place{Well{}};
+    Place place(0, 0, 0);
     place.kind = plates_Place_waste;
     return place;
   }
+
+  operator plates_Place() const { return {kind, {well}}; }
+
+  uint8_t kind = plates_Place_well;
+  Well well;
 };
 
 // Which of the denser plate's rows or columns a transfer uses.
@@ -93,6 +116,8 @@ struct Lanes : plates_Lanes {
 };
 
 struct Move {
+  Move(Well from, Place to, Whole volume) : from(from), to(to), volume(volume) {}
+
   Well from;
   Place to;
   int64_t volume;
@@ -107,14 +132,19 @@ struct Contents {
 struct Addition {
   int64_t step;
   std::optional<Well> from;  // Empty for a fill.
-  Well to;
+  Well to{0, 0, 0};
   int64_t volume;
   std::vector<Portion> portions;
 };
 
 // Without a constructor, braces that left out the destination would send the sample to {0, 0, 0}.
-struct WellPair : plates_WellPair {
-  WellPair(Well sample, Well destination) : plates_WellPair{sample, destination} {}
+struct WellPair {
+  WellPair(Well sample, Well destination) : sample(sample), destination(destination) {}
+
+  operator plates_WellPair() const { return {sample, destination}; }
+
+  Well sample;
+  Well destination;
 };
 
 enum class Skip {
@@ -125,10 +155,16 @@ enum class Skip {
   too_full = plates_Skip_too_full,
 };
 
+struct Mix {
+  int64_t sample_volume;
+  int64_t diluent_volume;
+  Concentration concentration{0, 0};
+};
+
 // Just one of `skipped` and `made` has a value.
 struct PairLine {
-  Well sample;
-  Well destination;
+  Well sample{0, 0, 0};
+  Well destination{0, 0, 0};
   std::optional<Skip> skipped;
   std::optional<Mix> made;
 };
@@ -140,6 +176,14 @@ struct Normalization {
 
 namespace detail {
 
+struct Shortfall {
+  operator plates_Shortfall() const { return {well, wanted, available}; }
+
+  Well well;
+  int64_t wanted;
+  int64_t available;
+};
+
 // Frees a value that the library made, even if copying it throws.
 template <class T>
 struct Owned {
@@ -148,9 +192,25 @@ struct Owned {
   ~Owned() { drop(&value); }
 };
 
+// These are only for what the library returns.
+inline Well from_c(plates_Well well) { return {well.plate, well.row, well.column}; }
+inline Portion from_c(plates_Portion portion) { return {portion.ingredient, portion.amount}; }
+inline Concentration from_c(plates_Concentration found) { return {found.amount, found.volume}; }
+
+inline Mix from_c(plates_Mix mix) {
+  return {mix.sample_volume, mix.diluent_volume, from_c(mix.concentration)};
+}
+
+inline Shortfall from_c(plates_Shortfall shortfall) {
+  return {from_c(shortfall.well), shortfall.wanted, shortfall.available};
+}
+
 template <class List>
 auto to_vector(const List &list) {
-  return std::vector(list.data, list.data + list.size);
+  std::vector<decltype(from_c(*list.data))> items;
+  items.reserve(list.size);
+  for (size_t at = 0; at < list.size; at++) items.push_back(from_c(list.data[at]));
+  return items;
 }
 
 // Copies a list of lines, and frees it.
@@ -159,9 +219,10 @@ inline std::vector<PairLine> take_lines(plates_PairLineList list) {
   std::vector<PairLine> lines;
   lines.reserve(list.size);
   for (size_t at = 0; at < list.size; at++) {
-    const auto &[sample, destination, outcome] = list.data[at];
+    Well sample = from_c(list.data[at].sample), destination = from_c(list.data[at].destination);
+    const plates_Outcome &outcome = list.data[at].outcome;
     if (outcome.kind == plates_Outcome_made) {
-      lines.push_back({sample, destination, std::nullopt, outcome.made});
+      lines.push_back({sample, destination, std::nullopt, from_c(outcome.made)});
     } else {
       lines.push_back({sample, destination, Skip(outcome.skipped), std::nullopt});
     }
@@ -215,11 +276,34 @@ static inline const Calls *calls_of_this_copy() {
   return &calls;
 }
 
+// `kind` is one of the plates_Problem_… constants, and the field of that name has any details.
+// These fields hide the C ones, so that a well that a problem names can be passed to a call.
+struct Problem : plates_Problem {
+  union {
+    Well no_such_well, destination_not_empty, diluent_has_ingredient;
+    Shortfall overdraw, overflow;
+  };
+
+  explicit Problem(const plates_Problem &why) : plates_Problem(why), overdraw{{0, 0, 0}, 0, 0} {
+    if (kind == plates_Problem_no_such_well) {
+      no_such_well = detail::from_c(why.no_such_well);
+    } else if (kind == plates_Problem_destination_not_empty) {
+      destination_not_empty = detail::from_c(why.destination_not_empty);
+    } else if (kind == plates_Problem_diluent_has_ingredient) {
+      diluent_has_ingredient = detail::from_c(why.diluent_has_ingredient);
+    } else if (kind == plates_Problem_overdraw) {
+      overdraw = detail::from_c(why.overdraw);
+    } else if (kind == plates_Problem_overflow) {
+      overflow = detail::from_c(why.overflow);
+    }
+  }
+};
+
 }  // namespace detail
 
-// The call changed nothing. `problem.kind` is one of the plates_Problem_… constants.
+// The call changed nothing. No other exception promises that.
 struct Refused : std::runtime_error {
-  plates_Problem problem;
+  detail::Problem problem;
   explicit Refused(const plates_Problem &why)
       : std::runtime_error(detail::describe(why)), problem(why) {}
 };
@@ -239,11 +323,13 @@ class Stack {
   int64_t add_plate(Format format) { return checked(maker_->add_plate(&stack_, &format)).ok; }
 
   int64_t fill(Well well, Whole volume, const std::vector<Portion> &portions = {}) {
-    return checked(maker_->fill(&stack_, &well, volume, {portions.data(), portions.size()})).ok;
+    std::vector<plates_Portion> plain(portions.begin(), portions.end());
+    return checked(maker_->fill(&stack_, &well, volume, {plain.data(), plain.size()})).ok;
   }
 
   int64_t transfer(Well from, Place to, Whole volume) {
-    return checked(maker_->transfer(&stack_, &from, &to, volume)).ok;
+    plates_Place plain = to;
+    return checked(maker_->transfer(&stack_, &from, &plain, volume)).ok;
   }
 
   int64_t transfer_all(const std::vector<Move> &moves) {
@@ -294,13 +380,14 @@ class Stack {
   }
 
   Contents contents(Place place) const {
-    detail::Owned<plates_Contents> found{checked(maker_->contents(&stack_, &place)).ok,
+    plates_Place plain = place;
+    detail::Owned<plates_Contents> found{checked(maker_->contents(&stack_, &plain)).ok,
                                          plates_drop_Contents};
     return {found.value.volume, found.value.reachable, detail::to_vector(found.value.portions)};
   }
 
   Concentration concentration(Well well, Whole ingredient) const {
-    return checked(maker_->concentration(&stack_, &well, ingredient)).ok;
+    return detail::from_c(checked(maker_->concentration(&stack_, &well, ingredient)).ok);
   }
 
   int64_t diluent_needed(Well well, Whole ingredient, Concentration target) const {
@@ -313,8 +400,9 @@ class Stack {
     std::vector<Addition> history;
     for (size_t at = 0; at < found.value.size; at++) {
       const plates_Addition &each = found.value.data[at];
-      auto from = each.from.is_some ? std::optional(each.from.value) : std::nullopt;
-      history.push_back({each.step, from, each.to, each.volume, detail::to_vector(each.portions)});
+      auto from = each.from.is_some ? std::optional(detail::from_c(each.from.value)) : std::nullopt;
+      Well to = detail::from_c(each.to);
+      history.push_back({each.step, from, to, each.volume, detail::to_vector(each.portions)});
     }
     return history;
   }

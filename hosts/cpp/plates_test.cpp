@@ -287,6 +287,40 @@ void a_loaded_destination_gets_only_the_missing_diluent() {
   EXPECT(stack.concentration(a2, salt).amount == 600 && stack.contents(trough).volume == 955);
 }
 
+void a_target_with_a_fraction_is_written_as_two_whole_numbers() {
+  Stack stack = normalizing_stack();
+  stack.fill(a1, 100, {{dye, 1000}});
+  EXPECT(is_made(stack.normalize({{a1, a2}}, trough, dye, {29, 10}, 100).lines.at(0), 29, 71, 290));
+}
+
+void fields_are_plain_numbers_that_can_be_read_and_set() {
+  Stack stack = dyed_plate();
+  Move move{a3, a2, size_t{1}};
+  int64_t &volume = move.volume;
+  volume = 40;
+  move.from.column = 0;
+  stack.transfer_all({move});
+
+  auto [amount, in_volume] = stack.concentration(a2, dye);
+  EXPECT(amount == 400 && in_volume == 40);
+}
+
+void what_a_call_gives_can_be_passed_to_another() {
+  Stack stack = normalizing_stack();
+  stack.fill(a1, 100, {{dye, 2000}});
+  PairLine line;
+  line = stack.normalize({{a1, a2}}, trough, dye, {10, 1}, 100).lines.at(0);
+  EXPECT(stack.diluent_needed(line.sample, dye, line.made.value().concentration) == 50);
+  stack.fill(a3, 100, stack.contents(stack.history_of(a2).back().to).portions);
+  EXPECT(stack.diluent_needed(stack.contributors(a2).at(0), dye, stack.concentration(a3, dye)) == 50);
+
+  Well full = refusal([&] { stack.fill(a2, 101); }).problem.overflow.well;
+  Well low = refusal([&] { stack.transfer(a3, a1, 91); }).problem.overdraw.well;
+  Well missing = refusal([&] { stack.fill({7, 8, 9}, 1); }).problem.no_such_well;
+  EXPECT(is_at(full, a2) && is_at(low, a3) && is_at(missing, {7, 8, 9}));
+  EXPECT(stack.concentration(Move{a1, a2, 1}.to.well, dye).amount == 1000);
+}
+
 void a_normalization_says_why_it_is_refused() {
   Stack stack = normalizing_stack();
   stack.fill(a1, 100, {{dye, 2000}});
@@ -389,6 +423,9 @@ int main() {
   a_plate_is_normalized_as_its_preview_says();
   a_list_of_pairs_is_passed_on_whole_and_in_order();
   a_loaded_destination_gets_only_the_missing_diluent();
+  a_target_with_a_fraction_is_written_as_two_whole_numbers();
+  fields_are_plain_numbers_that_can_be_read_and_set();
+  what_a_call_gives_can_be_passed_to_another();
   a_normalization_says_why_it_is_refused();
   each_form_of_normalization_keeps_all_64_bits();
   every_reading_can_be_refused();
