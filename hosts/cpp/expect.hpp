@@ -26,3 +26,7 @@ plates::Refused refusal(Call call) {
   std::puts("failed: a call should have been refused");
   std::exit(1);
 }
+
+inline bool is_at(plates::Well well, plates::Well other) {
+  return well.plate == other.plate && well.row == other.row && well.column == other.column;
+}

@@ -226,10 +226,6 @@ Stack normalizing_stack() {
   return stack;
 }
 
-bool is_at(Well well, Well other) {
-  return well.plate == other.plate && well.row == other.row && well.column == other.column;
-}
-
 bool is_made(const PairLine &line, int64_t sample, int64_t diluent, int64_t amount) {
   return line.made && !line.skipped && line.made->sample_volume == sample &&
          line.made->diluent_volume == diluent && line.made->concentration.amount == amount &&

@@ -1,0 +1,80 @@
+// Lists the contributors of every well in campaigns whose sources have long histories.
+#include <algorithm>
+#include <ctime>
+
+#include "expect.hpp"
+#include "plates.hpp"
+
+using namespace plates;
+
+namespace {
+
+constexpr Format plate_1536{32, 48, 12'000, 1'000}, reservoir{1, 1, 100'000'000, 1'000'000};
+constexpr int64_t wells_per_plate = 1536, copies = 500;
+const Lanes all = Lanes::all();
+
+Well nth_well(int64_t plate, int64_t n) { return {plate, n % 32, n / 32}; }
+
+// This is processor time, which other work on the machine barely changes.
+double seconds() { return double(std::clock()) / CLOCKS_PER_SEC; }
+
+// Checks the contributors of every well of `count` plates, at a rate of 500 plates in 10 seconds.
+template <class Check>
+void list_contributors(const Stack &stack, int64_t first, int64_t count, Check check) {
+  double start = seconds();
+  for (int64_t plate = first; plate < first + count; plate++) {
+    for (int64_t n = 0; n < wells_per_plate; n++) {
+      check(nth_well(plate, n), stack.contributors(nth_well(plate, n)));
+    }
+    EXPECT(seconds() - start < 10.0 * count / copies);
+  }
+  std::printf("the contributors of %d plates: %.2f s\n", int(count), seconds() - start);
+}
+
+bool are_same(const std::vector<Well> &found, const std::vector<Well> &wanted) {
+  return std::equal(found.begin(), found.end(), wanted.begin(), wanted.end(), is_at);
+}
+
+void a_source_plate_is_mixed_before_each_copy() {
+  Stack stack;
+  stack.add_plate(plate_1536);
+  for (int n = 0; n < wells_per_plate; n++) stack.fill(nth_well(0, n), 12'000, {{n, 36'000}});
+  for (int copy = 0; copy < copies; copy++) {
+    for (int mix = 0; mix < 5; mix++) stack.copy_plate(0, 0, all, all, 500);
+    stack.copy_plate(0, stack.add_plate(plate_1536), all, all, 20);
+  }
+
+  list_contributors(stack, 1, copies, [](Well well, const std::vector<Well> &found) {
+    EXPECT(are_same(found, {{0, well.row, well.column}}));
+  });
+  EXPECT(stack.history_of({copies, 31, 47}).size() == 2502);
+}
+
+void a_trough_is_topped_up_after_each_column(bool has_bottle) {
+  Stack stack;
+  Well trough{stack.add_plate(reservoir), 0, 0}, bottle{stack.add_plate(reservoir), 0, 0};
+  stack.fill(trough, 20'000'000);
+  if (has_bottle) stack.fill(bottle, 80'000'000);
+  for (int copy = 0; copy < copies; copy++) {
+    int64_t plate = stack.add_plate(plate_1536);
+    for (int column = 0; column < 48; column++) {
+      stack.transfer_column({trough.plate, 0}, {plate, column}, all, 100);
+      has_bottle ? stack.transfer(bottle, trough, 3200) : stack.fill(trough, 3200);
+    }
+  }
+
+  std::vector<Well> one{trough}, both{trough, bottle};
+  list_contributors(stack, 2, copies, [&](Well well, const std::vector<Well> &found) {
+    bool is_first_column = well.plate == 2 && well.column == 0;
+    EXPECT(are_same(found, has_bottle && !is_first_column ? both : one));
+  });
+  EXPECT(stack.history_of({copies + 1, 31, 47}).size() == (has_bottle ? 24'002 : 24'001));
+}
+
+}  // namespace
+
+int main() {
+  a_source_plate_is_mixed_before_each_copy();
+  a_trough_is_topped_up_after_each_column(false);
+  a_trough_is_topped_up_after_each_column(true);
+}
