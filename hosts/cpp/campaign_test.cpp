@@ -1,6 +1,7 @@
 // Lists the contributors of every well in campaigns whose sources have long histories.
 #include <algorithm>
 #include <ctime>
+#include <random>
 
 #include "expect.hpp"
 #include "plates.hpp"
@@ -71,9 +72,52 @@ void a_trough_is_topped_up_after_each_column(bool has_bottle) {
   EXPECT(stack.history_of({copies + 1, 31, 47}).size() == (has_bottle ? 24'002 : 24'001));
 }
 
+// Between columns, four supply wells go through a routine that the seed picks, of fills, mixes, moves
+// and drainings. No well can have more than four contributors, so listing them has to stay quick.
+void any_routine_of_upkeep_is_quick_to_list(unsigned seed) {
+  constexpr int supplies = 4, count = 30;
+  Stack stack;
+  stack.add_plate({1, supplies, 1'000'000'000'000, 0});
+  for (int n = 0; n < supplies; n++) stack.fill({0, 0, n}, 1'000'000'000);
+  auto volume_in = [&](Well well) { return stack.contents(well).volume; };
+
+  for (int copy = 0; copy < count; copy++) {
+    int64_t plate = stack.add_plate(plate_1536);
+    for (int column = 0; column < 48; column++) {
+      std::mt19937 random(seed);
+      for (int steps = 1 + random() % 8; steps > 0; steps--) {
+        Well from{0, 0, random() % supplies}, to{0, 0, steps > 1 ? random() % supplies : 0};
+        switch (random() % 6) {
+          case 0: stack.fill(to, 3200); break;
+          case 1: stack.transfer(from, to, volume_in(from)); break;
+          case 2: stack.transfer(from, Place::waste(), volume_in(from)); break;
+          default: stack.transfer(from, to, volume_in(from) / 500);
+        }
+      }
+      if (volume_in({0, 0, 0}) < 32) stack.fill({0, 0, 0}, 3200);
+      stack.transfer_column({0, 0}, {plate, column}, all, 1);
+    }
+  }
+
+  list_contributors(stack, 1, count, [](Well, const std::vector<Well> &found) {
+    EXPECT(is_at(found.at(0), {0, 0, 0}) && found.size() <= supplies);
+  });
+
+  for (int plate = 1; plate <= count; plate++) {
+    std::vector<Addition> history = stack.history_of({plate, 0, 0});
+    std::vector<Well> sources;
+    for (int n = 0; n < supplies; n++) {
+      auto is_from_it = [n](const Addition &each) { return each.from && each.from->column == n; };
+      if (std::any_of(history.begin(), history.end(), is_from_it)) sources.push_back({0, 0, n});
+    }
+    EXPECT(are_same(stack.contributors({plate, 0, 0}), sources));
+  }
+}
+
 }  // namespace
 
 int main() {
+  for (unsigned seed = 0; seed < 60; seed++) any_routine_of_upkeep_is_quick_to_list(seed);
   a_source_plate_is_mixed_before_each_copy();
   a_trough_is_topped_up_after_each_column(false);
   a_trough_is_topped_up_after_each_column(true);
