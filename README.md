@@ -256,6 +256,7 @@ don't use the waste. No test has failed one.
   unless it was drawn dry. Nothing else changes a history.
 - `history_of` lists just that history, oldest first. `contributors` lists just the other wells that
   its moves came from, once each, by plate, row and column. Both refuse only a missing well.
+  The summaries that make `contributors` quick never change its answer.
 - A well's history is empty exactly when the well is. Each ingredient in a well has a fill in its
   history that brought some.
 
@@ -275,7 +276,8 @@ don't use the waste. No test has failed one.
 - The reason that a transfer or a reading gives for a refusal.
 - The well and the numbers in an overdraw or an overflow, except in a normalization's.
 - Which reason a normalization gives for plates that a copy would refuse.
-- That the message for a bad format gives the limit.
+- The words of a message, such as that the one for a bad format gives the limit.
+- That `contributors` is quick, and that its summaries stay small.
 - The C++ header, by the programs in hosts/cpp/ and the scripts in test/. That includes sharing a
   stack, and the refusal to compile a floating-point number or a missing part.
 
@@ -289,7 +291,11 @@ Their destinations are both empty and loaded.
 Running out of memory ends the process.
 - A test of a million moves over 500 plates of 1536 wells takes about 2 seconds and 570 MB.
 - The history only grows, even when wells are emptied. A fill or a move with one ingredient adds
-  about 150 bytes, and one with more adds more.
+  about 180 bytes, and one with more adds more.
+- Listing the contributors of every well of 500 plates of 1536 takes about a second, even if their
+  source was mixed before each copy, or topped up after each column. For that, a transfer now and
+  then summarizes its source's history, which takes about a quarter of the time in a campaign that's
+  nearly all mixing. `history_of` takes as long as the history is.
 - A plate copy lists all of its moves before it can be refused, which is 64 MB at most.
 - Spreading one ingredient from a trough over a plate of 1024 by 1024 takes about a second and
   750 MB, and copying that to another such plate brings it to 1.2 GB. Each further ingredient in

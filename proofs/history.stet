@@ -19,16 +19,56 @@ proof fn later_entries_change_nothing(entries: [Entry], longer: [Entry], link: S
   }
 }
 
+proof fn later_entries_keep_sources(entries: [Entry], longer: [Entry]) {
+  require entries.is_prefix_of(longer)
+  claim every top: Size {
+    every source: Well {
+      if top < entries.size {
+        comes_from(longer, top, source) == comes_from(entries, top, source)
+      }
+    }
+  } by {
+    prove every at: Int { leads_to(longer, top, at) == leads_to(entries, top, at) } by {
+      later_entries_change_nothing(entries, longer, top, at)
+    }
+  }
+}
+
 // Whether a walk has visited the entry that a link names, or is going to.
-spec fn is_met(link: Size?, seen: Set<Size>, pending: [Size]) -> Bool {
+spec fn is_met(link: Size?, seen: [Size], pending: [Size]) -> Bool {
   at = link else return true
   seen.has(at) or pending.has(at)
+}
+
+// Whether a walk has met all that its entries link to, apart from the entries where it stops.
+spec fn History.has_followed(
+  self,
+  seen: [Size],
+  pending: [Size],
+  stops_at_summaries: Bool,
+) -> Bool {
+  every found in seen {
+    (stops_at_summaries and @summaries.get(found) is some(:sources(_)))
+      or (@entries.get(found) is some(entry)
+        and is_met(entry.onto, seen, pending)
+        and is_met(entry.out_of, seen, pending))
+  }
+}
+
+// Whether an entry is a move out of `source`, or has it in its summary.
+spec fn History.names(self, at: Size, source: Well) -> Bool {
+  (@entries.get(at) is some(entry) and entry.addition.from == source)
+    or (@summaries.get(at) is some(:sources(wells)) and wells.value.has(source))
 }
 
 // A walk that only follows links never leaves the history.
 proof fn links_lead_on(history: History, link: Size?, at: Size) {
   require leads_to(history.entries, link, at)
   decreases (link else -1) + 1
+  claim every further: Int {
+    if leads_to(history.entries, at, further) { leads_to(history.entries, link, further) }
+  }
+
   claim if history.entries[at].onto is some(next) { leads_to(history.entries, link, next) }
   claim if history.entries[at].out_of is some(next) { leads_to(history.entries, link, next) }
 
@@ -43,14 +83,8 @@ proof fn links_lead_on(history: History, link: Size?, at: Size) {
 }
 
 // A walk that has followed every link that it found has seen the whole history.
-proof fn nothing_is_missed(history: History, link: Size?, seen: Set<Size>) {
-  require is_met(link, seen, [])
-  require every found in seen {
-    history.entries.get(found) is some(entry)
-      and is_met(entry.onto, seen, [])
-      and is_met(entry.out_of, seen, [])
-  }
-
+proof fn nothing_is_missed(history: History, link: Size?, seen: [Size]) {
+  require is_met(link, seen, []) and history.has_followed(seen, [], false)
   decreases (link else -1) + 1
   claim every at: Size {
     if leads_to(history.entries, link, at) { seen.has(at) }
@@ -59,6 +93,29 @@ proof fn nothing_is_missed(history: History, link: Size?, seen: Set<Size>) {
   if link is some(top) {
     nothing_is_missed(history, history.entries[top].onto, seen)
     nothing_is_missed(history, history.entries[top].out_of, seen)
+  }
+}
+
+// A walk that stops at summaries still finds every source.
+proof fn no_source_is_missed(history: History, link: Size?, seen: [Size], source: Well) {
+  require is_met(link, seen, []) and history.has_followed(seen, [], true)
+  decreases (link else -1) + 1
+  claim if comes_from(history.entries, link, source) {
+    any found in seen { history.names(found, source) }
+  }
+
+  if link is some(top) and history.summaries[top] is :not_yet(_) {
+    no_source_is_missed(history, history.entries[top].onto, seen, source)
+    no_source_is_missed(history, history.entries[top].out_of, seen, source)
+  }
+}
+
+proof fn no_source_is_made_up(history: History, link: Size?, seen: [Size], source: Well) {
+  require every found in seen { leads_to(history.entries, link, found) }
+  claim every found in seen {
+    if history.names(found, source) { comes_from(history.entries, link, source) }
+  } by {
+    links_lead_on(history, link, found)
   }
 }
 
