@@ -27,10 +27,6 @@ proof fn later_entries_keep_sources(entries: [Entry], longer: [Entry]) {
         comes_from(longer, top, source) == comes_from(entries, top, source)
       }
     }
-  } by {
-    prove every at: Int { leads_to(longer, top, at) == leads_to(entries, top, at) } by {
-      later_entries_change_nothing(entries, longer, top, at)
-    }
   }
 }
 
