@@ -75,6 +75,7 @@ None.
   that needs no diluent is still made, and any other that isn't skipped is an overdraw.
 - The diluent well may also be a pair's sample, or if it's empty, a destination.
 - If both wells of a pair are missing, the refusal names the sample.
+- A destination may end far below its target, and isn't skipped for it.
 - A preview takes no step number.
 - A well that a normalization fills is still as it was to its later pairs, as a sample or as
   diluent. So as a sample it's skipped as empty, or if it was loaded, as too weak.

@@ -239,6 +239,8 @@ don't use the waste. No test has failed one.
   ingredient more than the target allows. It may end far below the target, so check its line, which
   has its true concentration. A sample volume of 1 can give little over half of the target, and a
   tip's share can round to nothing.
+- A pair that's skipped, as too full or for any other reason, moves nothing. The later pairs are
+  worked from just what the pairs that were made left.
 - No destination that's made loses any of an ingredient that it held, or any of its history.
 - A call is refused just when the numbered list above says so, and then changes nothing. If its
   plates are ones that a copy accepts, the refusal gives the first reason that applies, with the
@@ -288,7 +290,8 @@ normalizations and their previews are compared with it too, and reach every kind
 Their destinations are both empty and loaded.
 
 ## Time and memory
-Running out of memory ends the process.
+Running out of memory either ends the process or throws `std::bad_alloc`, and it may throw after
+liquid has moved. Only a `Refused` promises that nothing changed.
 - A test of a million moves over 500 plates of 1536 wells takes about 2 seconds and 570 MB.
 - The history only grows, even when wells are emptied. A fill or a move with one ingredient adds
   about 180 bytes, and one with more adds more.
