@@ -311,8 +311,8 @@ fn History.append(edit self, from: Well?, to: Well, liquid: Mixture, out_of: Siz
   if liquid.volume == 0 { return }
 
   addition = Addition { step: @steps, from, to, volume: liquid.volume, portions: liquid.portions() }
-  (kept, brought) = (@backlog_at(@latest.get(to)), @backlog_at(out_of))
   onto = @latest.put(to, @entries.size)
+  (kept, brought) = (backlog_at(@summaries, onto), backlog_at(@summaries, out_of))
   @entries.push(Entry { addition, onto, out_of })
   @summaries.push(:not_yet(Backlog {
     depth: max(kept.depth, brought.depth) + 1,
@@ -322,11 +322,11 @@ fn History.append(edit self, from: Well?, to: Well, liquid: Mixture, out_of: Siz
   proof later_entries_keep_sources(before.entries, @entries)
 }
 
-fn History.backlog_at(self, link: Size?) -> Backlog {
-  proved require is_below(link, @entries.size)
+fn backlog_at(summaries: [Summary], link: Size?) -> Backlog {
+  proved require is_below(link, summaries.size)
 
   at = link else return Backlog {}
-  match @summaries[at] {
+  match summaries[at] {
     :not_yet(backlog) => backlog
     :sources(wells) => Backlog { most_sources: wells.value.size }
   }
