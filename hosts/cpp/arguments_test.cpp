@@ -149,4 +149,9 @@ static_assert(!std::is_constructible_v<Place, int, int, double>);
 static_assert(can_build<WellPair, Well, Well>(0));
 static_assert(!can_build<WellPair, Well>(0) && !can_build<WellPair, int, int, int>(0));
 
+// Wells are never mistaken for numbers, so braces can pick among a caller's own overloads.
+[[maybe_unused]] std::false_type is_move(Well) { return {}; }
+[[maybe_unused]] std::true_type is_move(Move) { return {}; }
+static_assert(decltype(is_move({Well{0, 0, 0}, Well{0, 0, 1}, 5}))::value);
+
 }  // namespace

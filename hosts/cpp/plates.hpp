@@ -48,8 +48,8 @@ class Whole {
             std::enable_if_t<std::is_class_v<std::decay_t<T>> && detail::is_whole<T>, int> = 0>
   constexpr Whole(T &&number) : number_(std::forward<T>(number)) {}
 
-  template <class T, std::enable_if_t<!detail::is_whole<T>, int> = 0>
-  Whole(const T &) = delete;  // Round it first, as with std::llround.
+  template <class T, std::enable_if_t<std::is_floating_point_v<T>, int> = 0>
+  Whole(T) = delete;  // Round it first, as with std::llround.
 
   constexpr operator int64_t() const { return number_; }
 
