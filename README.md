@@ -292,7 +292,7 @@ Their destinations are both empty and loaded.
 ## Time and memory
 Running out of memory either ends the process or throws `std::bad_alloc`, and it may throw after
 liquid has moved. Only a `Refused` promises that nothing changed.
-- A test of a million moves over 500 plates of 1536 wells takes about 2 seconds and 570 MB.
+- A test of a million moves over 500 plates of 1536 wells takes about 2 seconds and 600 MB.
 - The history only grows, even when wells are emptied. A fill or a move with one ingredient adds
   about 180 bytes, and one with more adds more.
 - Listing the contributors of every well of 500 plates of 1536 takes about a second, even if their
@@ -301,7 +301,7 @@ liquid has moved. Only a `Refused` promises that nothing changed.
   nearly all mixing. `history_of` takes as long as the history is.
 - A plate copy lists all of its moves before it can be refused, which is 64 MB at most.
 - Spreading one ingredient from a trough over a plate of 1024 by 1024 takes about a second and
-  750 MB, and copying that to another such plate brings it to 1.2 GB. Each further ingredient in
+  780 MB, and copying that to another such plate brings it to 1.2 GB. Each further ingredient in
   the trough adds about 140 MB to the spread, so ten take 2 GB.
 - Normalizing every well of a plate of 1024 by 1024 takes 2 to 4 seconds, and adds about 1.3 GB with
   one ingredient. A preview takes under 2 seconds and about 250 MB, which it then frees.
