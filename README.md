@@ -33,10 +33,7 @@ To build the library and run the demo, which makes a dilution series and normali
     c++ -std=c++17 -O2 -iquote out -iquote hosts/cpp hosts/cpp/demo.cpp out/libplates.a -pthread -o out/demo
     out/demo
 
-Put your own file in place of demo.cpp. hosts/cpp/plates.hpp wraps the generated C header,
-out/plates.h, which a program without exceptions can use directly. If you do, set each field by
-name, since a place and a choice of lanes both begin with a `kind`. Nothing there stops a fraction or
-a missing number.
+Put your own file in place of demo.cpp.
 
 ## Sharing a stack
 A planner and its own shared libraries can each link the archive, and pass stacks to one another, by
@@ -73,8 +70,6 @@ c++ $flags main.cpp out/libload.so out/libplates.a -o out/planner
   compiled with `-fPIC` also needs `-ldl`.
 - A stack's calls run in the part that made it. So once a shared library has made a stack, it stays
   loaded, even after `dlclose`.
-- This needs plates.hpp. The C header's own `plates_Stack` gives wrong answers if it's passed between
-  two parts that each link the archive.
 
 ## The calls
 Volumes and amounts are whole numbers in units that you choose. Choose small ones, such as
@@ -305,3 +300,11 @@ liquid has moved. Only a `Refused` promises that nothing changed.
   the trough adds about 140 MB to the spread, so ten take 2 GB.
 - Normalizing every well of a plate of 1024 by 1024 takes 2 to 4 seconds, and adds about 1.3 GB with
   one ingredient. A preview takes under 2 seconds and about 250 MB, which it then frees.
+
+## Using the C header directly
+plates.hpp wraps a generated C header, out/plates.h. A program can call that directly, as one
+without exceptions has to, but two of the library's rules don't hold there:
+- **Nothing stops a fraction or a missing number.** A fraction is cut off, and a missing number is
+  taken as 0. Set each field by name, since a place and a choice of lanes both begin with a `kind`.
+- **A stack can't be shared.** A `plates_Stack` gives wrong answers if it's passed between two parts
+  of a program that each link the archive.
