@@ -13,6 +13,8 @@ fn stack_of(formats: [Format]) -> Stack {
 
 fn dyed(amount: Int) -> List<Portion> { [Portion { ingredient: dye, amount }] }
 
+fn salted(amount: Int) -> List<Portion> { [Portion { ingredient: salt, amount }] }
+
 test "plates are numbered from 0, and start empty" {
   var stack = Stack.new()
   expect stack.add_plate(plate_96) == 0 and stack.add_plate(plate_96) == 1
@@ -79,10 +81,9 @@ test "liquid that's too low for a tip is still there, and mixes with what's adde
   stack.fill(a1, 4, dyed(40))
   expect stack.contents(:well(a1)) == Contents { volume: 4, reachable: 0, portions: dyed(40) }
 
-  salted = Portion { ingredient: salt, amount: 3 }
-  stack.fill(a1, 96, [salted] + dyed(2))
+  stack.fill(a1, 96, salted(3) + dyed(2))
   expect stack.contents(:well(a1))
-    == Contents { volume: 100, reachable: 90, portions: dyed(42) + [salted] }
+    == Contents { volume: 100, reachable: 90, portions: dyed(42) + salted(3) }
 }
 
 test "a well can be filled to the brim, and no further" {
@@ -167,6 +168,21 @@ test "a transfer whose last move is refused changes nothing" {
   expect stack == before
 }
 
+test "a bad draw is reported before an earlier bad dispense" {
+  var stack = stack_of([plate_96])
+  stack.fill(a1, 100, [])
+  stack.fill(a2, 195, [])
+  first = Move { from: a1, to: :well(a2), volume: 50 }
+  last = Move { from: a1, to: :waste, volume: 41 }
+  short = Shortfall { well: a1, wanted: 41, available: 40 }
+  for to in [a2, Well { ..a1, row: 8 }] {
+    expect stack.transfer_all([Move { ..first, to: :well(to) }, last]) fails :overdraw(short)
+  }
+
+  over = Shortfall { well: a2, wanted: 50, available: 5 }
+  expect stack.transfer_all([first, Move { ..last, volume: 40 }]) fails :overflow(over)
+}
+
 test "two full wells can trade liquid, and neither gets its own back" {
   var stack = stack_of([plate_96])
   stack.fill(a1, 200, dyed(1000))
@@ -225,6 +241,43 @@ test "one short or full well stops a whole column, or a whole plate" {
 
   stack.copy_plate(0, 1, :all, :all, 20)
   expect stack.held(:well(short)) == (30, 300) and stack.held(:well(full)) == (200, 200)
+}
+
+test "each tip rounds by itself, so a whole plate can get none of the dye" {
+  var stack = stack_of([
+    Format { rows: 1, columns: 1, capacity: 1_000_000, dead_volume: 0 },
+    Format { ..plate_96, rows: 32, columns: 48 },
+  ])
+
+  stack.fill(a1, 1_000_000, dyed(4000))
+  stack.copy_plate(0, 1, :all, :all, 100)
+  for row in 0..32 {
+    for column in 0..48 {
+      well = Well { plate: 1, row, column }
+      expect stack.held(:well(well)) == (100, 0) and stack.contributors(well) == [a1]
+    }
+  }
+
+  expect stack.held(:well(a1)) == (846_400, 4000)
+}
+
+test "one copy can pool rows and spread columns" {
+  var stack = stack_of([
+    Format { ..plate_96, rows: 2, columns: 1 },
+    Format { ..plate_96, rows: 1, columns: 2 },
+  ])
+
+  b1 = Well { ..a1, row: 1 }
+  stack.fill(a1, 100, dyed(1000))
+  stack.fill(b1, 100, salted(500))
+  stack.copy_plate(0, 1, :all, :all, 20)
+  for well in [a1, a2] {
+    expect stack.contents(:well(Well { ..well, plate: 1 }))
+      == Contents { volume: 40, reachable: 30, portions: dyed(200) + salted(100) }
+  }
+
+  expect stack.contents(:well(a1)) == Contents { volume: 60, reachable: 50, portions: dyed(600) }
+  expect stack.contents(:well(b1)) == Contents { volume: 60, reachable: 50, portions: salted(300) }
 }
 
 test "a column transfer passes its volume on as it is, however large, and refuses a negative one" {
@@ -318,6 +371,19 @@ test "a well forgets its past when it's drawn dry, but not while a dead volume i
   stack.transfer(a2, :waste, 50 - dead_volume)
   stack.fill(a2, 30, [])
   expect stack.contributors(a2) == if dead_volume == 0 { [] } else { [a1] }
+}
+
+test "a well that's drawn dry into itself keeps its history" {
+  var stack = stack_of([Format { ..plate_96, dead_volume: 0 }])
+  stack.fill(a1, 100, dyed(1000))
+  stack.transfer(a1, :well(a2), 40)
+  stack.transfer(a2, :well(a2), 40)
+  expect stack.held(:well(a2)) == (40, 400) and stack.contributors(a2) == [a1]
+  expect stack.history_of(a2) == [
+    Addition { step: 1, from: none, to: a1, volume: 100, portions: dyed(1000) },
+    Addition { step: 2, from: a1, to: a2, volume: 40, portions: dyed(400) },
+    Addition { step: 3, from: a2, to: a2, volume: 40, portions: dyed(400) },
+  ]
 }
 
 test "liquid doesn't pass through a well within one transfer" {

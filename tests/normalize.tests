@@ -110,6 +110,20 @@ test "tips draw in turn, and round" {
     == ["1 + 6, 4 in 7"]
 }
 
+test "a destination can end far below its target" {
+  var stack = new_stack()
+  stack.fill(trough, 1000, [])
+  stack.fill(at(0, "A1"), 100, dyed(50_100))
+  expect texts(normalize(edit stack, into_a1, to_100).lines) == ["1 + 99, 501 in 100"]
+
+  sample = at(0, "B1")
+  stack.fill(sample, 100, dyed(4))
+  expect texts(normalize(edit stack, [pair("B1", "B1")], recipe_for(per(1, 200), 100)).lines)
+    == ["12 + 88, 0 in 100"]
+  expect stack.concentration(sample, dye) == per(4, 88)
+  expect stack.contributors(at(1, "B1")) == [sample, trough]
+}
+
 test "a trough that runs short refuses every pair, and uses up no step number" {
   var stack = new_stack()
   stack.fill(trough, 199, [])
@@ -315,6 +329,19 @@ test "a plate is normalized into a quadrant, a column at a time" {
 
   expect lines[80..].all(line => line.outcome == :skipped(:empty))
   expect volume_in(stack, trough) == 6152
+}
+
+test "a denser plate goes into a sparser one, until two of its samples share a destination" {
+  var stack = new_stack(Format { ..plate_96, rows: 16, columns: 24 })
+  stack.fill(trough, 1000, [])
+  stack.fill(at(0, "B2"), 100, dyed(4000))
+  lines = stack.preview_normalize_plate(0, 1, :all, :all, to_100)
+  expect lines.size == 384 and texts(lines)[17] == "25 + 75, 1000 in 100"
+  expect lines[17].sample == at(0, "B2") and lines[17].destination == at(1, "A1")
+  expect lines.count(line => line.outcome == :skipped(:empty)) == 383
+
+  stack.fill(at(0, "A1"), 100, dyed(4000))
+  expect stack.normalize_plate(0, 1, :all, :all, to_100) fails :destination_not_empty(at(1, "A1"))
 }
 
 test "plates that a copy would refuse come before any other fault" {

@@ -76,6 +76,22 @@ void a_refusal_says_why_and_changes_nothing() {
   EXPECT(stack.contents(a1).volume == 100 && stack.contents(a2).portions.empty());
 }
 
+void a_refusal_has_a_message_for_a_person() {
+  Stack stack;
+  for (int n = 0; n < 2; n++) stack.add_plate(plate_96);
+  Lanes all = Lanes::all();
+  auto message = [](auto call) { return std::string(refusal(call).what()); };
+
+  EXPECT(refusal([&] { stack.copy_plate(0, 7, all, all, 1); }).problem.no_such_plate == 7);
+  EXPECT(message([&] { stack.copy_plate(0, 7, all, all, 1); }) == "there's no plate 7");
+  EXPECT(message([&] { stack.fill({0, 8, 0}, 1); }) ==
+         "there's no well at plate 0, row 8, column 0");
+  EXPECT(message([&] { stack.copy_plate(0, 1, Lanes::only(1), all, 1); }) ==
+         "the denser plate has no lane at that offset");
+  EXPECT(message([&] { stack.transfer(a1, a2, -1); }) == "a volume can't be negative");
+  EXPECT(message([&] { stack.concentration(a1, dye); }) == "an empty well has no concentration");
+}
+
 // The first tip's half a unit rounds to the even 0, which leaves all of the dye for the second.
 void tips_draw_from_one_well_in_the_order_listed() {
   for (auto [first, second] : {std::pair(a2, a3), std::pair(a3, a2)}) {
@@ -381,6 +397,14 @@ void a_stack_can_be_moved() {
   EXPECT(third.contents(a1).volume == 100);
 }
 
+void a_stack_that_was_moved_from_starts_afresh() {
+  Stack first = dyed_plate(), second(std::move(first));
+  EXPECT_REFUSED(first.contents(a1), no_such_well);
+  EXPECT(first.add_plate(plate_96) == 0 && first.fill(a1, 30) == 1);
+  EXPECT(second.fill(a1, 5) == 2);
+  EXPECT(first.contents(a1).volume == 30 && second.contents(a1).volume == 105);
+}
+
 void several_threads_can_read_at_once() {
   Stack stack = dyed_plate();
   stack.transfer(a1, a2, 40);
@@ -404,6 +428,7 @@ int main() {
   a_move_goes_to_the_well_that_its_numbers_name();
   a_destination_can_be_written_in_any_way();
   a_refusal_says_why_and_changes_nothing();
+  a_refusal_has_a_message_for_a_person();
   tips_draw_from_one_well_in_the_order_listed();
   a_list_with_any_bad_move_is_refused_whole();
   columns_and_plates_are_copied();
@@ -426,5 +451,6 @@ int main() {
   each_form_of_normalization_keeps_all_64_bits();
   every_reading_can_be_refused();
   a_stack_can_be_moved();
+  a_stack_that_was_moved_from_starts_afresh();
   several_threads_can_read_at_once();
 }
