@@ -145,13 +145,22 @@ static_assert(!std::is_constructible_v<Place, double, int, int>);
 static_assert(!std::is_constructible_v<Place, int, double, int>);
 static_assert(!std::is_constructible_v<Place, int, int, double>);
 
-// A pair needs both of its wells.
-static_assert(can_build<WellPair, Well, Well>(0));
+// A pair needs both of its wells, in braces or in parentheses.
+static_assert(can_build<WellPair, Well, Well>(0) && std::is_constructible_v<WellPair, Well, Well>);
 static_assert(!can_build<WellPair, Well>(0) && !can_build<WellPair, int, int, int>(0));
 
 // Wells are never mistaken for numbers, so braces can pick among a caller's own overloads.
 [[maybe_unused]] std::false_type is_move(Well) { return {}; }
 [[maybe_unused]] std::true_type is_move(Move) { return {}; }
 static_assert(decltype(is_move({Well{0, 0, 0}, Well{0, 0, 1}, 5}))::value);
+
+// Unlike an argument, a result can be declared first and assigned later.
+static_assert(std::is_default_constructible_v<Addition> && std::is_default_constructible_v<Mix>);
+static_assert(std::is_default_constructible_v<PairLine>);
+
+// `using namespace plates` leaves a planner these names for its own types.
+struct Problem {};
+struct Shortfall {};
+static_assert(std::is_empty_v<Problem> && std::is_empty_v<Shortfall>);
 
 }  // namespace

@@ -92,6 +92,15 @@ void a_refusal_has_a_message_for_a_person() {
   EXPECT(message([&] { stack.concentration(a1, dye); }) == "an empty well has no concentration");
 }
 
+void a_problem_can_be_passed_to_c() {
+  Stack stack = dyed_plate();
+  Refused refused = refusal([&] { stack.transfer(a2, a1, 5); });
+  const plates_Problem *plain = &refused.problem;
+  plates_Shortfall shortfall = refused.problem.overdraw;
+  EXPECT(plain->kind == plates_Problem_overdraw && plain->overdraw.well.column == 1);
+  EXPECT(shortfall.well.column == 1 && shortfall.wanted == 5 && shortfall.available == 0);
+}
+
 // The first tip's half a unit rounds to the even 0, which leaves all of the dye for the second.
 void tips_draw_from_one_well_in_the_order_listed() {
   for (auto [first, second] : {std::pair(a2, a3), std::pair(a3, a2)}) {
@@ -429,6 +438,7 @@ int main() {
   a_destination_can_be_written_in_any_way();
   a_refusal_says_why_and_changes_nothing();
   a_refusal_has_a_message_for_a_person();
+  a_problem_can_be_passed_to_c();
   tips_draw_from_one_well_in_the_order_listed();
   a_list_with_any_bad_move_is_refused_whole();
   columns_and_plates_are_copied();
