@@ -1,7 +1,9 @@
 # Notes
 
 ## Open questions
-None.
+- **May `&refused.problem` stop converting to a `plates_Problem *`?** A refusal keeps its well twice:
+  as a C struct, so that `plates_describe(&refused.problem)` compiles, and as a `Well`, so that a
+  call accepts it. Dropping either would break a planner that builds today, so both stay.
 
 ## Rules that must always hold
 A normalization that goes through is a transfer, so each rule of a transfer holds for it too.

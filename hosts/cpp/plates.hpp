@@ -1,5 +1,7 @@
 // A C++17 face for the library's C header. It frees what the library returns, and throws
 // plates::Refused where the library refuses a call. plates.h says what each call does.
+//
+// A planner needs only the first half, down to the end of Stack. The rest is how the calls reach C.
 #pragma once
 
 #include <atomic>
@@ -24,6 +26,8 @@
 namespace plates {
 
 namespace detail {
+
+struct Calls;
 
 // Only a whole number has a remainder. Unlike std::is_integral, this includes plain enums, and
 // classes that convert to an integer.
@@ -123,6 +127,20 @@ struct Move {
   int64_t volume;
 };
 
+struct WellPair {
+  // C++17 needs this for WellPair(a, b) and emplace_back(a, b).
+  WellPair(Well sample, Well destination) : sample(sample), destination(destination) {}
+
+  operator plates_WellPair() const { return {sample, destination}; }
+
+  Well sample;
+  Well destination;
+};
+
+// These are what the calls return. The zeros in them are only there so that a planner can declare
+// one and assign it later, as in `PairLine line;`, which a Well or a Concentration with no value
+// would prevent. A call always sets every field.
+
 struct Contents {
   int64_t volume;
   int64_t reachable;
@@ -135,16 +153,6 @@ struct Addition {
   Well to{0, 0, 0};
   int64_t volume;
   std::vector<Portion> portions;
-};
-
-// Without a constructor, braces that left out the destination would send the sample to {0, 0, 0}.
-struct WellPair {
-  WellPair(Well sample, Well destination) : sample(sample), destination(destination) {}
-
-  operator plates_WellPair() const { return {sample, destination}; }
-
-  Well sample;
-  Well destination;
 };
 
 enum class Skip {
@@ -174,66 +182,151 @@ struct Normalization {
   std::vector<PairLine> lines;
 };
 
+// The call changed nothing. No other exception promises that. `what()` says why in words, and
+// `problem` says it for a program.
+struct Refused : std::runtime_error {
+  // A well had only `available` to give, or room for only that much, when `wanted` was needed.
+  struct Shortfall {
+    operator plates_Shortfall() const { return {well, wanted, available}; }
+
+    Well well;
+    int64_t wanted;
+    int64_t available;
+  };
+
+  // `kind` is one of the plates_Problem_… constants, and the field of that name has any details.
+  // That's `no_such_plate`, which is a number, or one of those below.
+  //
+  // The base lets a planner pass a problem to C. But its wells are C structs, which no call accepts,
+  // so these fields hide them with copies that are Wells.
+  struct Problem : plates_Problem {
+    explicit Problem(const plates_Problem &why);
+
+    union {
+      Well no_such_well, destination_not_empty, diluent_has_ingredient;
+      Shortfall overdraw, overflow;
+    };
+  };
+
+  explicit Refused(const plates_Problem &why);
+
+  Problem problem;
+};
+
+// Several threads may use the const methods at once, but any other call needs the stack to itself.
+class Stack {
+ public:
+  Stack();
+  ~Stack();
+  Stack(Stack &&other) noexcept;
+  Stack &operator=(Stack &&other) noexcept;
+
+  int64_t add_plate(Format format);
+
+  // Each of these returns its step number.
+  int64_t fill(Well well, Whole volume, const std::vector<Portion> &portions = {});
+  int64_t transfer(Well from, Place to, Whole volume);
+  int64_t transfer_all(const std::vector<Move> &moves);
+  int64_t transfer_column(Column from, Column to, Lanes rows, Whole volume);
+  int64_t copy_plate(Whole from, Whole to, Lanes rows, Lanes columns, Whole volume);
+
+  Normalization normalize(const std::vector<WellPair> &pairs, Well diluent, Whole ingredient,
+                          Concentration target, Whole volume);
+  std::vector<PairLine> preview_normalize(const std::vector<WellPair> &pairs, Well diluent,
+                                          Whole ingredient, Concentration target,
+                                          Whole volume) const;
+  Normalization normalize_plate(Whole from, Whole to, Lanes rows, Lanes columns, Well diluent,
+                                Whole ingredient, Concentration target, Whole volume);
+  std::vector<PairLine> preview_normalize_plate(Whole from, Whole to, Lanes rows, Lanes columns,
+                                                Well diluent, Whole ingredient,
+                                                Concentration target, Whole volume) const;
+
+  Contents contents(Place place) const;
+  Concentration concentration(Well well, Whole ingredient) const;
+  int64_t diluent_needed(Well well, Whole ingredient, Concentration target) const;
+  std::vector<Addition> history_of(Well well) const;
+  std::vector<Well> contributors(Well well) const;
+
+ private:
+  const detail::Calls *maker_;
+  plates_Stack stack_;
+};
+
 namespace detail {
 
-struct Shortfall {
-  operator plates_Shortfall() const { return {well, wanted, available}; }
+// ---- Reading what the library returns ----
 
-  Well well;
-  int64_t wanted;
-  int64_t available;
-};
+// Returns a call's answer, or throws its refusal. Every result type lists `ok` and then `failed`, so
+// one constant serves for all of them.
+template <class Result>
+auto answer_of(const Result &result) {
+  if (result.kind == plates_IntOrProblem_failed) throw Refused(result.failed);
+  return result.ok;
+}
 
-// Frees a value that the library made, even if copying it throws.
-template <class T>
-struct Owned {
-  T value;
-  void (*drop)(T *);
-  ~Owned() { drop(&value); }
-};
+// These copy a C value, and leave it to be freed.
 
-// These are only for what the library returns.
+template <class Item, class List>
+std::vector<Item> list_from_c(const List &list);
+
 inline Well from_c(plates_Well well) { return {well.plate, well.row, well.column}; }
 inline Portion from_c(plates_Portion portion) { return {portion.ingredient, portion.amount}; }
 inline Concentration from_c(plates_Concentration found) { return {found.amount, found.volume}; }
+inline std::string from_c(const plates_Text &text) { return {text.data, text.size}; }
 
-inline Mix from_c(plates_Mix mix) {
-  return {mix.sample_volume, mix.diluent_volume, from_c(mix.concentration)};
-}
-
-inline Shortfall from_c(plates_Shortfall shortfall) {
+inline Refused::Shortfall from_c(const plates_Shortfall &shortfall) {
   return {from_c(shortfall.well), shortfall.wanted, shortfall.available};
 }
 
-template <class List>
-auto to_vector(const List &list) {
-  std::vector<decltype(from_c(*list.data))> items;
+inline Contents from_c(const plates_Contents &contents) {
+  return {contents.volume, contents.reachable, list_from_c<Portion>(contents.portions)};
+}
+
+inline Addition from_c(const plates_Addition &added) {
+  auto from = added.from.is_some ? std::optional(from_c(added.from.value)) : std::nullopt;
+  return {added.step, from, from_c(added.to), added.volume, list_from_c<Portion>(added.portions)};
+}
+
+inline Mix from_c(const plates_Mix &mix) {
+  return {mix.sample_volume, mix.diluent_volume, from_c(mix.concentration)};
+}
+
+inline PairLine from_c(const plates_PairLine &line) {
+  Well sample = from_c(line.sample), destination = from_c(line.destination);
+  if (line.outcome.kind == plates_Outcome_made) {
+    return {sample, destination, std::nullopt, from_c(line.outcome.made)};
+  }
+  return {sample, destination, Skip(line.outcome.skipped), std::nullopt};
+}
+
+inline Normalization from_c(const plates_Normalization &done) {
+  return {done.step, list_from_c<PairLine>(done.lines)};
+}
+
+inline auto from_c(const plates_WellList &list) { return list_from_c<Well>(list); }
+inline auto from_c(const plates_AdditionList &list) { return list_from_c<Addition>(list); }
+inline auto from_c(const plates_PairLineList &list) { return list_from_c<PairLine>(list); }
+
+template <class Item, class List>
+std::vector<Item> list_from_c(const List &list) {
+  std::vector<Item> items;
   items.reserve(list.size);
-  for (size_t at = 0; at < list.size; at++) items.push_back(from_c(list.data[at]));
+  for (size_t at = 0; at < list.size; at++) items.push_back(detail::from_c(list.data[at]));
   return items;
 }
 
-// Copies a list of lines, and frees it.
-inline std::vector<PairLine> take_lines(plates_PairLineList list) {
-  Owned<plates_PairLineList> found{list, plates_drop_PairLineList};
-  std::vector<PairLine> lines;
-  lines.reserve(list.size);
-  for (size_t at = 0; at < list.size; at++) {
-    Well sample = from_c(list.data[at].sample), destination = from_c(list.data[at].destination);
-    const plates_Outcome &outcome = list.data[at].outcome;
-    if (outcome.kind == plates_Outcome_made) {
-      lines.push_back({sample, destination, std::nullopt, from_c(outcome.made)});
-    } else {
-      lines.push_back({sample, destination, Skip(outcome.skipped), std::nullopt});
-    }
-  }
-  return lines;
+// Copies a value that owns memory, and frees it, even if copying it throws.
+template <class T>
+auto take(T value, void (*drop)(T *)) {
+  struct Owned {
+    T value;
+    void (*drop)(T *);
+    ~Owned() { drop(&value); }
+  } owned{value, drop};
+  return detail::from_c(owned.value);
 }
 
-inline std::string describe(const plates_Problem &problem) {
-  Owned<plates_Text> text{plates_describe(&problem), plates_drop_Text};
-  return {text.value.data, text.value.size};
-}
+// ---- Sharing a stack among the parts of a program ----
 
 // A program and its shared libraries may each link a copy of libplates.a. Each copy hashes with a
 // seed of its own, and so can't find what another put in a stack. So a stack keeps these calls of
@@ -259,170 +352,152 @@ struct Calls {
   decltype(&plates_Stack_contributors) contributors = plates_Stack_contributors;
 };
 
-// Returns the calls of the copy that this file is linked with. It's static, or the loader could
-// merge one copy's with another's.
+// "This copy" is the one that the including file is linked with. These two functions are static, or
+// the loader could merge one copy's with another's.
+
 static inline const Calls *calls_of_this_copy() {
   static constexpr Calls calls;
+  return &calls;
+}
 
-  // A stack may outlive the dlclose of the shared library that made it, so that has to stay loaded.
+// A stack may outlive the dlclose of the shared library that made it, so that has to stay loaded.
+static inline void keep_this_copy_loaded() {
 #if defined __PIC__ && !defined __PIE__ && defined RTLD_NODELETE
   static std::atomic<bool> is_kept_loaded{false};
-  if (Dl_info file; !is_kept_loaded && dladdr(&calls, &file)) {
+  if (Dl_info file; !is_kept_loaded && dladdr(calls_of_this_copy(), &file)) {
     dlopen(file.dli_fname, RTLD_LAZY | RTLD_NOLOAD | RTLD_NODELETE);
     is_kept_loaded = true;
   }
 #endif
-
-  return &calls;
 }
 
-// `kind` is one of the plates_Problem_… constants, and the field of that name has any details.
-// These fields hide the C ones, so that a well that a problem names can be passed to a call.
-struct Problem : plates_Problem {
-  union {
-    Well no_such_well, destination_not_empty, diluent_has_ingredient;
-    Shortfall overdraw, overflow;
-  };
+// ---- Older names, which a planner may have spelled out ----
 
-  explicit Problem(const plates_Problem &why) : plates_Problem(why), overdraw{{0, 0, 0}, 0, 0} {
-    if (kind == plates_Problem_no_such_well) {
-      no_such_well = detail::from_c(why.no_such_well);
-    } else if (kind == plates_Problem_destination_not_empty) {
-      destination_not_empty = detail::from_c(why.destination_not_empty);
-    } else if (kind == plates_Problem_diluent_has_ingredient) {
-      diluent_has_ingredient = detail::from_c(why.diluent_has_ingredient);
-    } else if (kind == plates_Problem_overdraw) {
-      overdraw = detail::from_c(why.overdraw);
-    } else if (kind == plates_Problem_overflow) {
-      overflow = detail::from_c(why.overflow);
-    }
-  }
-};
+using Problem = Refused::Problem;
+using Shortfall = Refused::Shortfall;
 
 }  // namespace detail
 
-// The call changed nothing. No other exception promises that.
-struct Refused : std::runtime_error {
-  detail::Problem problem;
-  explicit Refused(const plates_Problem &why)
-      : std::runtime_error(detail::describe(why)), problem(why) {}
-};
+// ---- The methods ----
 
-// Several threads may use the const methods at once, but any other call needs the stack to itself.
-class Stack {
- public:
-  Stack() : maker_(detail::calls_of_this_copy()) { maker_->make(&stack_); }
-  ~Stack() { maker_->drop(&stack_); }
-  Stack(Stack &&other) noexcept : Stack() { *this = std::move(other); }
-  Stack &operator=(Stack &&other) noexcept {
-    std::swap(maker_, other.maker_);
-    std::swap(stack_, other.stack_);
-    return *this;
+inline Refused::Problem::Problem(const plates_Problem &why)
+    : plates_Problem(why), overdraw{{0, 0, 0}, 0, 0} {
+  if (kind == plates_Problem_no_such_well) {
+    no_such_well = detail::from_c(why.no_such_well);
+  } else if (kind == plates_Problem_destination_not_empty) {
+    destination_not_empty = detail::from_c(why.destination_not_empty);
+  } else if (kind == plates_Problem_diluent_has_ingredient) {
+    diluent_has_ingredient = detail::from_c(why.diluent_has_ingredient);
+  } else if (kind == plates_Problem_overdraw) {
+    overdraw = detail::from_c(why.overdraw);
+  } else if (kind == plates_Problem_overflow) {
+    overflow = detail::from_c(why.overflow);
   }
+}
 
-  int64_t add_plate(Format format) { return checked(maker_->add_plate(&stack_, &format)).ok; }
+inline Refused::Refused(const plates_Problem &why)
+    : std::runtime_error(detail::take(plates_describe(&why), plates_drop_Text)), problem(why) {}
 
-  int64_t fill(Well well, Whole volume, const std::vector<Portion> &portions = {}) {
-    std::vector<plates_Portion> plain(portions.begin(), portions.end());
-    return checked(maker_->fill(&stack_, &well, volume, {plain.data(), plain.size()})).ok;
-  }
+inline Stack::Stack() : maker_(detail::calls_of_this_copy()) {
+  detail::keep_this_copy_loaded();
+  maker_->make(&stack_);
+}
 
-  int64_t transfer(Well from, Place to, Whole volume) {
-    plates_Place plain = to;
-    return checked(maker_->transfer(&stack_, &from, &plain, volume)).ok;
-  }
+inline Stack::~Stack() { maker_->drop(&stack_); }
 
-  int64_t transfer_all(const std::vector<Move> &moves) {
-    std::vector<plates_Move> plain;
-    plain.reserve(moves.size());
-    for (const Move &move : moves) plain.push_back({move.from, move.to, move.volume});
-    return checked(maker_->transfer_all(&stack_, {plain.data(), plain.size()})).ok;
-  }
+inline Stack::Stack(Stack &&other) noexcept : Stack() { *this = std::move(other); }
 
-  int64_t transfer_column(Column from, Column to, Lanes rows, Whole volume) {
-    return checked(maker_->transfer_column(&stack_, &from, &to, &rows, volume)).ok;
-  }
+inline Stack &Stack::operator=(Stack &&other) noexcept {
+  std::swap(maker_, other.maker_);
+  std::swap(stack_, other.stack_);
+  return *this;
+}
 
-  int64_t copy_plate(Whole from, Whole to, Lanes rows, Lanes columns, Whole volume) {
-    return checked(maker_->copy_plate(&stack_, from, to, &rows, &columns, volume)).ok;
-  }
+inline int64_t Stack::add_plate(Format format) {
+  return detail::answer_of(maker_->add_plate(&stack_, &format));
+}
 
-  Normalization normalize(const std::vector<WellPair> &pairs, Well diluent, Whole ingredient,
-                          Concentration target, Whole volume) {
-    std::vector<plates_WellPair> plain(pairs.begin(), pairs.end());
-    plates_Recipe recipe{diluent, ingredient, target, volume};
-    auto done = checked(maker_->normalize(&stack_, {plain.data(), plain.size()}, &recipe)).ok;
-    return {done.step, detail::take_lines(done.lines)};
-  }
+inline int64_t Stack::fill(Well well, Whole volume, const std::vector<Portion> &portions) {
+  std::vector<plates_Portion> plain(portions.begin(), portions.end());
+  return detail::answer_of(maker_->fill(&stack_, &well, volume, {plain.data(), plain.size()}));
+}
 
-  std::vector<PairLine> preview_normalize(const std::vector<WellPair> &pairs, Well diluent,
-                                          Whole ingredient, Concentration target,
-                                          Whole volume) const {
-    std::vector<plates_WellPair> plain(pairs.begin(), pairs.end());
-    plates_Recipe recipe{diluent, ingredient, target, volume};
-    auto lines = maker_->preview_normalize(&stack_, {plain.data(), plain.size()}, &recipe);
-    return detail::take_lines(checked(lines).ok);
-  }
+inline int64_t Stack::transfer(Well from, Place to, Whole volume) {
+  plates_Place plain = to;
+  return detail::answer_of(maker_->transfer(&stack_, &from, &plain, volume));
+}
 
-  Normalization normalize_plate(Whole from, Whole to, Lanes rows, Lanes columns, Well diluent,
-                                Whole ingredient, Concentration target, Whole volume) {
-    plates_Recipe recipe{diluent, ingredient, target, volume};
-    auto done = checked(maker_->normalize_plate(&stack_, from, to, &rows, &columns, &recipe)).ok;
-    return {done.step, detail::take_lines(done.lines)};
-  }
+inline int64_t Stack::transfer_all(const std::vector<Move> &moves) {
+  std::vector<plates_Move> plain;
+  plain.reserve(moves.size());
+  for (const Move &move : moves) plain.push_back({move.from, move.to, move.volume});
+  return detail::answer_of(maker_->transfer_all(&stack_, {plain.data(), plain.size()}));
+}
 
-  std::vector<PairLine> preview_normalize_plate(Whole from, Whole to, Lanes rows, Lanes columns,
-                                                Well diluent, Whole ingredient,
-                                                Concentration target, Whole volume) const {
-    plates_Recipe recipe{diluent, ingredient, target, volume};
-    auto lines = maker_->preview_normalize_plate(&stack_, from, to, &rows, &columns, &recipe);
-    return detail::take_lines(checked(lines).ok);
-  }
+inline int64_t Stack::transfer_column(Column from, Column to, Lanes rows, Whole volume) {
+  return detail::answer_of(maker_->transfer_column(&stack_, &from, &to, &rows, volume));
+}
 
-  Contents contents(Place place) const {
-    plates_Place plain = place;
-    detail::Owned<plates_Contents> found{checked(maker_->contents(&stack_, &plain)).ok,
-                                         plates_drop_Contents};
-    return {found.value.volume, found.value.reachable, detail::to_vector(found.value.portions)};
-  }
+inline int64_t Stack::copy_plate(Whole from, Whole to, Lanes rows, Lanes columns, Whole volume) {
+  return detail::answer_of(maker_->copy_plate(&stack_, from, to, &rows, &columns, volume));
+}
 
-  Concentration concentration(Well well, Whole ingredient) const {
-    return detail::from_c(checked(maker_->concentration(&stack_, &well, ingredient)).ok);
-  }
+inline Normalization Stack::normalize(const std::vector<WellPair> &pairs, Well diluent,
+                                      Whole ingredient, Concentration target, Whole volume) {
+  std::vector<plates_WellPair> plain(pairs.begin(), pairs.end());
+  plates_Recipe recipe{diluent, ingredient, target, volume};
+  auto result = maker_->normalize(&stack_, {plain.data(), plain.size()}, &recipe);
+  return detail::take(detail::answer_of(result), plates_drop_Normalization);
+}
 
-  int64_t diluent_needed(Well well, Whole ingredient, Concentration target) const {
-    return checked(maker_->diluent_needed(&stack_, &well, ingredient, &target)).ok;
-  }
+inline std::vector<PairLine> Stack::preview_normalize(const std::vector<WellPair> &pairs,
+                                                      Well diluent, Whole ingredient,
+                                                      Concentration target, Whole volume) const {
+  std::vector<plates_WellPair> plain(pairs.begin(), pairs.end());
+  plates_Recipe recipe{diluent, ingredient, target, volume};
+  auto result = maker_->preview_normalize(&stack_, {plain.data(), plain.size()}, &recipe);
+  return detail::take(detail::answer_of(result), plates_drop_PairLineList);
+}
 
-  std::vector<Addition> history_of(Well well) const {
-    detail::Owned<plates_AdditionList> found{checked(maker_->history_of(&stack_, &well)).ok,
-                                             plates_drop_AdditionList};
-    std::vector<Addition> history;
-    for (size_t at = 0; at < found.value.size; at++) {
-      const plates_Addition &each = found.value.data[at];
-      auto from = each.from.is_some ? std::optional(detail::from_c(each.from.value)) : std::nullopt;
-      Well to = detail::from_c(each.to);
-      history.push_back({each.step, from, to, each.volume, detail::to_vector(each.portions)});
-    }
-    return history;
-  }
+inline Normalization Stack::normalize_plate(Whole from, Whole to, Lanes rows, Lanes columns,
+                                            Well diluent, Whole ingredient, Concentration target,
+                                            Whole volume) {
+  plates_Recipe recipe{diluent, ingredient, target, volume};
+  auto result = maker_->normalize_plate(&stack_, from, to, &rows, &columns, &recipe);
+  return detail::take(detail::answer_of(result), plates_drop_Normalization);
+}
 
-  std::vector<Well> contributors(Well well) const {
-    detail::Owned<plates_WellList> found{checked(maker_->contributors(&stack_, &well)).ok,
-                                         plates_drop_WellList};
-    return detail::to_vector(found.value);
-  }
+inline std::vector<PairLine> Stack::preview_normalize_plate(Whole from, Whole to, Lanes rows,
+                                                            Lanes columns, Well diluent,
+                                                            Whole ingredient, Concentration target,
+                                                            Whole volume) const {
+  plates_Recipe recipe{diluent, ingredient, target, volume};
+  auto result = maker_->preview_normalize_plate(&stack_, from, to, &rows, &columns, &recipe);
+  return detail::take(detail::answer_of(result), plates_drop_PairLineList);
+}
 
- private:
-  // Every result type lists `ok` and then `failed`, so one constant serves for all of them.
-  template <class Result>
-  static Result checked(Result result) {
-    if (result.kind == plates_IntOrProblem_failed) throw Refused(result.failed);
-    return result;
-  }
+inline Contents Stack::contents(Place place) const {
+  plates_Place plain = place;
+  auto result = maker_->contents(&stack_, &plain);
+  return detail::take(detail::answer_of(result), plates_drop_Contents);
+}
 
-  const detail::Calls *maker_;
-  plates_Stack stack_;
-};
+inline Concentration Stack::concentration(Well well, Whole ingredient) const {
+  return detail::from_c(detail::answer_of(maker_->concentration(&stack_, &well, ingredient)));
+}
+
+inline int64_t Stack::diluent_needed(Well well, Whole ingredient, Concentration target) const {
+  return detail::answer_of(maker_->diluent_needed(&stack_, &well, ingredient, &target));
+}
+
+inline std::vector<Addition> Stack::history_of(Well well) const {
+  auto result = maker_->history_of(&stack_, &well);
+  return detail::take(detail::answer_of(result), plates_drop_AdditionList);
+}
+
+inline std::vector<Well> Stack::contributors(Well well) const {
+  auto result = maker_->contributors(&stack_, &well);
+  return detail::take(detail::answer_of(result), plates_drop_WellList);
+}
 
 }  // namespace plates
