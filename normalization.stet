@@ -38,8 +38,12 @@ fn as_diluent(held: Concentration) -> Concentration {
 }
 
 // Returns a pair's sample volume, or fails with the reason to skip it.
-fn measure(sample: Concentration, within_reach: Int, diluent: Concentration, recipe: Recipe) -> Int
-    fails Skip {
+fn measure_sample(
+  sample: Concentration,
+  within_reach: Int,
+  diluent: Concentration,
+  recipe: Recipe,
+) -> Int fails Skip {
   proved require min(sample.amount, sample.volume) >= 0 and min(diluent.amount, diluent.volume) >= 0
   proved require recipe.target.is_valid_target() and recipe.volume > 0
 
@@ -51,15 +55,59 @@ fn measure(sample: Concentration, within_reach: Int, diluent: Concentration, rec
   volume
 }
 
-// Fails unless the liquid in a loaded destination can stand in for some of the diluent.
-fn check_load(liquids: Liquids, well: Well, recipe: Recipe) fails Problem {
-  if well == recipe.diluent or liquids.amount(:well(well), recipe.ingredient) > 0 {
-    fail :destination_not_empty(well)
-  }
-
-  if liquids.amount(:well(recipe.diluent), recipe.ingredient) > 0 {
+// Fails with the first reason that a destination refuses the call. `load` is the volume in it.
+fn check_destination(
+  liquids: Liquids,
+  destination: Well,
+  load: Int,
+  capacity: Int,
+  recipe: Recipe,
+  filled: Set<Well>,
+) fails Problem {
+  has_unusable_load = load > 0
+    and (destination == recipe.diluent or liquids.amount(:well(destination), recipe.ingredient) > 0)
+  if has_unusable_load or filled.has(destination) { fail :destination_not_empty(destination) }
+  if load > 0 and liquids.amount(:well(recipe.diluent), recipe.ingredient) > 0 {
     fail :diluent_has_ingredient(recipe.diluent)
   }
+
+  if recipe.volume > capacity {
+    fail :overflow(Shortfall { well: destination, wanted: recipe.volume, available: capacity })
+  }
+}
+
+// What a pair's two tips are to draw.
+data TipVolumes { sample: Int, diluent: Int }
+
+// Fails with the first reason to skip the pair or to refuse the call.
+fn measure_pair(
+  formats: [Format],
+  liquids: Liquids,
+  pair: WellPair,
+  recipe: Recipe,
+  forecast: Forecast,
+  filled: Set<Well>,
+) -> TipVolumes fails Skip | Problem {
+  proved require every format in formats { format.is_valid() }
+  proved require recipe.target.is_valid_target() and recipe.volume > 0
+
+  sample = forecast.left_in(liquids, pair.sample)
+  diluent = forecast.left_in(liquids, recipe.diluent)
+  sample_in_reach = reachable(format_of(formats, pair.sample), sample.volume)
+  capacity = format_of(formats, pair.destination).capacity
+
+  sample_volume = measure_sample(sample, sample_in_reach, diluent, recipe)
+  load = liquids.volume(:well(pair.destination))
+  check_destination(liquids, pair.destination, load, capacity, recipe, filled)
+
+  missing = recipe.volume - sample_volume - load
+  if missing < 0 { fail Skip.too_full }
+  available = reachable(format_of(formats, recipe.diluent), diluent.volume)
+  if missing > available {
+    fail Problem.overdraw(Shortfall { well: recipe.diluent, wanted: missing, available })
+  }
+
+  TipVolumes { sample: sample_volume, diluent: missing }
 }
 
 spec fn Job.is_tracked_by(self, forecast: Forecast, filled: Set<Well>, lines: [PairLine]) -> Bool {
@@ -92,54 +140,26 @@ fn work_pair(
       and job.is_tracked_by(forecast, filled, earlier + [result])
   }
 
-  sample = forecast.left_in(liquids, pair.sample)
-  diluent = forecast.left_in(liquids, recipe.diluent)
-  sample_in_reach = reachable(format_of(formats, pair.sample), sample.volume)
-  diluent_in_reach = reachable(format_of(formats, recipe.diluent), diluent.volume)
-  well = pair.destination
-  capacity = format_of(formats, well).capacity
-
-  sample_volume = measure(sample, sample_in_reach, diluent, recipe) catch reason {
-    return PairLine { sample: pair.sample, destination: well, outcome: :skipped(reason) }
+  (sample, destination) = (pair.sample, pair.destination)
+  volumes = measure_pair(formats, liquids, pair, recipe, forecast, filled) catch Skip(reason) {
+    return PairLine { sample, destination, outcome: :skipped(reason) }
   }
 
-  loaded = liquids.volume(:well(well))
-  if filled.has(well) { fail :destination_not_empty(well) }
-  if loaded > 0 { check_load(liquids, well, recipe) }
-
-  if recipe.volume > capacity {
-    fail :overflow(Shortfall { well, wanted: recipe.volume, available: capacity })
-  }
-
-  // A well that has too much diluent already would end above the final volume.
-  diluent_volume = recipe.volume - sample_volume - loaded
-  if diluent_volume < 0 {
-    return PairLine { sample: pair.sample, destination: well, outcome: :skipped(:too_full) }
-  }
-
-  if diluent_volume > diluent_in_reach {
-    fail :overdraw(Shortfall {
-      well: recipe.diluent,
-      wanted: diluent_volume,
-      available: diluent_in_reach,
-    })
-  }
-
-  filled.add(well)
-  from_diluent = forecast.draw(liquids, recipe.diluent, diluent_volume)
-  from_sample = forecast.draw(liquids, pair.sample, sample_volume)
-  if pair.sample != recipe.diluent {
+  filled.add(destination)
+  from_diluent = forecast.draw(liquids, recipe.diluent, volumes.diluent)
+  from_sample = forecast.draw(liquids, sample, volumes.sample)
+  if sample != recipe.diluent {
     proof no_two_places_exceed_the_total(
       liquids,
-      :well(pair.sample),
+      :well(sample),
       :well(recipe.diluent),
       recipe.ingredient,
     )
   }
 
   concentration = Concentration { amount: from_diluent + from_sample, volume: recipe.volume }
-  mix = Mix { sample_volume, diluent_volume, concentration }
-  PairLine { sample: pair.sample, destination: well, outcome: :made(mix) }
+  mix = Mix { sample_volume: volumes.sample, diluent_volume: volumes.diluent, concentration }
+  PairLine { sample, destination, outcome: :made(mix) }
 }
 
 // Returns a line for each pair, in order, or fails with the first reason to refuse them all.

@@ -51,14 +51,18 @@ spec fn Job.fault_of_sample(self, sample: Well, earlier: [PairLine]) -> Skip? {
   none
 }
 
-spec fn Job.reason_to_skip(self, sample: Well, well: Well, earlier: [PairLine]) -> Skip? {
-  if @fault_of_sample(sample, earlier) is some(reason) { return reason }
-  undiluted = @liquids.volume(:well(well)) + @sample_volume(sample, earlier)
-  if undiluted > @recipe.volume { :too_full } else { none }
+// What a destination lacks of the final volume once it has its sample. It's negative for an excess.
+spec fn Job.missing_diluent(self, sample: Well, destination: Well, earlier: [PairLine]) -> Int {
+  @recipe.volume - @liquids.volume(:well(destination)) - @sample_volume(sample, earlier)
 }
 
-spec fn fills(lines: [PairLine], well: Well) -> Bool {
-  any line in lines { line.destination == well and line.outcome is :made(_) }
+spec fn Job.reason_to_skip(self, sample: Well, destination: Well, earlier: [PairLine]) -> Skip? {
+  if @fault_of_sample(sample, earlier) is some(reason) { return reason }
+  if @missing_diluent(sample, destination, earlier) < 0 { :too_full } else { none }
+}
+
+spec fn fills(lines: [PairLine], destination: Well) -> Bool {
+  any line in lines { line.destination == destination and line.outcome is :made(_) }
 }
 
 // The first reason to refuse the call before any pair is looked at.
@@ -71,30 +75,36 @@ spec fn Job.recipe_problem(self) -> Problem? {
   none
 }
 
-// Whether a well held nothing, or isn't the diluent well and had none of the ingredient.
-spec fn Job.may_fill(self, well: Well) -> Bool {
+// Whether a well held liquid that can't count toward a destination's diluent.
+spec fn Job.has_unusable_load(self, well: Well) -> Bool {
   held = held_in(@liquids, well, @recipe.ingredient)
-  held.volume == 0 or (held.amount == 0 and well != @recipe.diluent)
+  held.volume > 0 and (held.amount > 0 or well == @recipe.diluent)
 }
 
 // The first reason to refuse the call at this pair.
-spec fn Job.pair_problem(self, sample: Well, well: Well, earlier: [PairLine]) -> Problem? {
+spec fn Job.pair_problem(self, sample: Well, destination: Well, earlier: [PairLine]) -> Problem? {
   if format_at(@formats, sample) is none { return :no_such_well(sample) }
-  format = format_at(@formats, well) else return :no_such_well(well)
+  format = format_at(@formats, destination) else return :no_such_well(destination)
   if @fault_of_sample(sample, earlier) is not none { return none }
-  if not @may_fill(well) or fills(earlier, well) { return :destination_not_empty(well) }
-  if @liquids.volume(:well(well)) > 0 and @diluent([]).amount > 0 {
+  if @has_unusable_load(destination) or fills(earlier, destination) {
+    return :destination_not_empty(destination)
+  }
+
+  if @liquids.volume(:well(destination)) > 0 and @diluent([]).amount > 0 {
     return :diluent_has_ingredient(@recipe.diluent)
   }
 
   if @recipe.volume > format.capacity {
-    return :overflow(Shortfall { well, wanted: @recipe.volume, available: format.capacity })
+    return :overflow(Shortfall {
+      well: destination,
+      wanted: @recipe.volume,
+      available: format.capacity,
+    })
   }
 
-  undiluted = @liquids.volume(:well(well)) + @sample_volume(sample, earlier)
-  if undiluted > @recipe.volume { return none }
+  if @reason_to_skip(sample, destination, earlier) == :too_full { return none }
 
-  wanted = @recipe.volume - undiluted
+  wanted = @missing_diluent(sample, destination, earlier)
   available = @within_reach(@recipe.diluent, earlier)
   if wanted > available {
     return :overdraw(Shortfall { well: @recipe.diluent, wanted, available })

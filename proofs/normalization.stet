@@ -26,13 +26,13 @@ pub proof fn right_lines_are_allowed(job: Job, lines: [PairLine]) {
     added_to(moves, :well(well)) == if fills(lines, well) { missing } else { 0 }
   }
 
-  // A well that may be filled is empty or too weak to be a sample, so no tip draws from it.
+  // A well that gets filled was empty or too weak to be a sample, so no tip draws from it.
   claim every well: Well {
-    if fills(lines, well) { job.may_fill(well) }
+    if fills(lines, well) { not job.has_unusable_load(well) }
   }
 
   claim every well: Well {
-    if job.may_fill(well) { drawn_from(moves, :well(well)) == 0 }
+    if not job.has_unusable_load(well) { drawn_from(moves, :well(well)) == 0 }
   }
 
   if lines.last() is some(last) {
