@@ -1,6 +1,6 @@
 // Remembers how each well's mixture came to be.
 
-part proofs/history
+part history_summaries, proofs/history, proofs/history_summaries
 
 import ./layout { Well }
 import ./liquids { Liquids }
@@ -11,52 +11,28 @@ import ./tips { Tip }
 // `from` is none for a fill. `portions` is what that volume carried.
 pub data Addition { step: Int, from: Well?, to: Well, volume: Int, portions: List<Portion> }
 
-// `onto` is the latest entry of what was already in the well, and `out_of` is that of the source
-// when the tip drew from it. So what the source got afterward isn't part of this history.
+// A link is an entry's position, or none if there's no past. `onto` links to the latest entry
+// of what was already in the well, and `out_of` to that of the source when the tip drew from it. So
+// what the source got afterward isn't part of this history.
 type Entry { addition: Addition, onto: Size?, out_of: Size? }
 
-// A well that's often mixed or topped up has a long history with few sources, and every well that's
-// drawn from it shares that history. So some entries get a summary, where a search for contributors
-// can stop.
-type Summary =
-  | not_yet(Backlog)
-  // The wells that the moves in the entry's history came from. The box keeps other entries small.
-  | sources(Box<List<Well>>)
-
-// `depth` is the longest run of entries with no summary that ends at this one, and `most_sources`
-// is the size of the largest summary behind those.
-data Backlog { depth: Int = 0, most_sources: Int = 0 }
-
-// A summary is only worth making if it saves reading more than its own size.
-fn Backlog.is_due(self) -> Bool { @depth > max(@most_sources, 16) }
-
-// Summaries are put off once they've read this many entries or sources for each addition. Otherwise
-// spreading a large pool over many wells could copy its list for each of them.
-const summary_reads_per_addition = 4
-
-// `latest` has an entry for each well that isn't dry, and `summaries` has an item for each entry.
+// `latest` has an entry for each well that isn't dry. `summaries` only makes `contributors` quick.
 pub type History {
   entries: List<Entry>,
   latest: Map<Well, Size>,
-  summaries: List<Summary>,
-  summary_reads: i128,
+  summaries: Summaries,
   pub readonly steps: Int,
 }
   // Links lead to real entries, and only backward.
-  claim every at, entry in @entries { is_below(entry.onto, at) and is_below(entry.out_of, at) }
+  claim link_backward(@entries)
   claim every well: Well { is_below(@latest.get(well), @entries.size) }
-  // A summary is never wrong, or out of date.
-  claim @summaries.size == @entries.size
-  claim every at, summary in @summaries {
-    match summary {
-      :not_yet(backlog) => backlog.depth <= at + 1
-      :sources(wells) => every source: Well {
-        wells.value.has(source) == comes_from(@entries, at, source)
-      }
-    }
-  }
+  claim @summaries.are_right_for(@entries)
 
 spec fn is_below(link: Size?, limit: Int) -> Bool { (link else -1) < limit }
+
+spec fn link_backward(entries: [Entry]) -> Bool {
+  every at, entry in entries { is_below(entry.onto, at) and is_below(entry.out_of, at) }
+}
 
 // Whether following links from `link` can get to the entry at `at`.
 spec fn leads_to(entries: [Entry], link: Size?, at: Int) -> Bool {
@@ -209,7 +185,7 @@ pub spec fn are_in_order(wells: [Well]) -> Bool {
 }
 
 pub fn History.new() -> History {
-  History { entries: [], latest: Map(), summaries: [], summary_reads: 0, steps: 0 }
+  History { entries: [], latest: Map(), summaries: Summaries {}, steps: 0 }
 }
 
 // Returns the fill's step number.
@@ -245,8 +221,8 @@ pub fn History.record_transfer(edit self, tips: [Tip], left: Liquids) -> Int {
   }
 
   @steps += 1
-  sources: List<Size?> = tips.map(tip => @latest.get(tip.move.from))
-  @summarize_if_due(sources)
+  links: List<Size?> = tips.map(tip => @latest.get(tip.move.from))
+  @summaries.make_if_due(@entries, links)
 
   // Nothing of a well's past is left once it has been drawn dry.
   for at, tip in tips {
@@ -271,12 +247,12 @@ pub fn History.record_transfer(edit self, tips: [Tip], left: Liquids) -> Int {
     }
 
     prove every found: Size {
-      leads_to(@entries, sources[at], found) == before.is_behind(tip.move.from, found)
+      leads_to(@entries, links[at], found) == before.is_behind(tip.move.from, found)
     } by {
-      later_entries_change_nothing(before.entries, @entries, sources[at], found)
+      later_entries_change_nothing(before.entries, @entries, links[at], found)
     }
 
-    if tip.move.to is :well(to) { @append(tip.move.from, to, tip.liquid, sources[at]) }
+    if tip.move.to is :well(to) { @append(tip.move.from, to, tip.liquid, links[at]) }
   }
 
   @steps
@@ -312,50 +288,17 @@ fn History.append(edit self, from: Well?, to: Well, liquid: Mixture, out_of: Siz
 
   addition = Addition { step: @steps, from, to, volume: liquid.volume, portions: liquid.portions() }
   onto = @latest.put(to, @entries.size)
-  (kept, brought) = (backlog_at(@summaries, onto), backlog_at(@summaries, out_of))
   @entries.push(Entry { addition, onto, out_of })
-  @summaries.push(:not_yet(Backlog {
-    depth: max(kept.depth, brought.depth) + 1,
-    most_sources: max(kept.most_sources, brought.most_sources),
-  }))
-
+  @summaries.add_entry(onto, out_of)
   proof later_entries_keep_sources(before.entries, @entries)
 }
 
-fn backlog_at(summaries: [Summary], link: Size?) -> Backlog {
-  proved require is_below(link, summaries.size)
-
-  at = link else return Backlog {}
-  match summaries[at] {
-    :not_yet(backlog) => backlog
-    :sources(wells) => Backlog { most_sources: wells.value.size }
-  }
-}
-
-fn History.summarize_if_due(edit self, links: [Size?]) {
-  proved require every link in links { is_below(link, @entries.size) }
-  claim identical(@entries, old @entries)
-    and identical(@latest, old @latest)
-    and @steps == old @steps
-
-  for link in links {
-    if @summary_reads > summary_reads_per_addition * @entries.size { return }
-    if link is some(at) and @summaries[at] is :not_yet(backlog) and backlog.is_due() {
-      (sources, reads) = @sources_behind(at)
-      @summaries[at] = :sources(Box.of(sources.keys()))
-      @summary_reads += reads
-    }
-  }
-}
-
-// Returns the positions of the entries that a link leads to, each once, in no particular order. It
-// may be told not to follow the links of an entry that has a summary.
+// Returns the positions of all the entries that a link leads to, each once, in no particular order.
 // It's a loop because a history can be far deeper than the caller's stack.
-fn History.ancestry(self, link: Size?, stops_at_summaries: Bool) -> List<Size> {
+fn History.ancestry(self, link: Size?) -> List<Size> {
   proved require is_below(link, @entries.size)
   claim terminates
-  claim every at in result { leads_to(@entries, link, at) }
-  claim is_met(link, result, []) and @has_followed(result, [], stops_at_summaries)
+  claim every at: Size { result.has(at) == leads_to(@entries, link, at) }
   claim every j in 0..result.size {
     every i in 0..j { result[i] != result[j] }
   }
@@ -367,55 +310,28 @@ fn History.ancestry(self, link: Size?, stops_at_summaries: Bool) -> List<Size> {
     invariant every found in seen { leads_to(@entries, link, found) }
     invariant every found in pending { leads_to(@entries, link, found) }
     invariant is_met(link, seen.keys(), pending)
-    invariant @has_followed(seen.keys(), pending, stops_at_summaries)
+    invariant every found in seen { is_followed(@entries, found, seen.keys(), pending) }
 
     if seen.has(at) { continue }
     seen.add(at)
     proof pigeonhole_in_range(seen.keys(), found => found, 0, @entries.size)
-    if stops_at_summaries and @summaries[at] is :sources(_) { continue }
-    entry = @entries[at]
-    proof links_lead_on(self, link, at)
-    if entry.onto is some(onto) { pending.push(onto) }
-    if entry.out_of is some(out_of) { pending.push(out_of) }
+    proof links_lead_on(@entries, link, at)
+    @entries[at].push_links(edit pending)
   }
 
+  proof nothing_is_missed(@entries, link, seen.keys())
   seen.keys()
+}
+
+fn Entry.push_links(self, edit pending: List<Size>) {
+  if @onto is some(onto) { pending.push(onto) }
+  if @out_of is some(out_of) { pending.push(out_of) }
 }
 
 pub fn History.additions(self, well: Well) -> List<Addition> {
   claim @lists(well, result)
 
-  ancestry = @ancestry(@latest.get(well), stops_at_summaries: false)
-  proof nothing_is_missed(self, @latest.get(well), ancestry)
-  ancestry.sorted().map(at => @entries[at].addition)
-}
-
-// Returns the wells that the moves behind a link came from, each once, and how many entries and
-// summarized sources it read to find them.
-fn History.sources_behind(self, link: Size?) -> (Set<Well>, i128) {
-  proved require is_below(link, @entries.size)
-  claim every source: Well { result.0.has(source) == comes_from(@entries, link, source) }
-
-  ancestry = @ancestry(link, stops_at_summaries: true)
-  var sources = Set<Well>(), reads = i128(ancestry.size)
-  for done, at in ancestry {
-    invariant every source: Well {
-      sources.has(source) == any found in ancestry[..done] { @names(found, source) }
-    }
-
-    if @entries[at].addition.from is some(from) { sources.add(from) }
-    if @summaries[at] is :sources(wells) {
-      sources.extend(wells.value)
-      reads += wells.value.size
-    }
-  }
-
-  prove every source: Well { sources.has(source) == comes_from(@entries, link, source) } by {
-    no_source_is_missed(self, link, ancestry, source)
-    no_source_is_made_up(self, link, ancestry, source)
-  }
-
-  (sources, reads)
+  @ancestry(@latest.get(well)).sorted().map(at => @entries[at].addition)
 }
 
 pub fn History.contributors(self, well: Well) -> List<Well> {
@@ -424,7 +340,7 @@ pub fn History.contributors(self, well: Well) -> List<Well> {
     result.has(source) == (source != well and @has_passed_through(well, source))
   }
 
-  var sources = @sources_behind(@latest.get(well)).0
+  var sources = @summaries.search(@entries, @latest.get(well)).sources
   sources.swap_remove(well)
   sources.keys().sorted_by(source => (source.plate, source.row, source.column))
 }

@@ -2,13 +2,13 @@ fn nth_well(column: Int) -> Well { Well { plate: 0, row: 0, column } }
 
 // Records a move that leaves its source wet.
 fn History.record_move(edit self, from: Int, to: Int) {
-  source = @latest.get(nth_well(from))
-  @summarize_if_due([source])
-  @append(nth_well(from), nth_well(to), Mixture.of(1, []) else panic("it's plain diluent"), source)
+  link = @latest.get(nth_well(from))
+  @summaries.make_if_due(@entries, [link])
+  @append(nth_well(from), nth_well(to), Mixture.of(1, []) else panic("it's plain diluent"), link)
 }
 
 fn History.summarized_sources(self) -> Int {
-  @summaries.sum(summary => if summary is :sources(wells) { wells.value.size } else { 0 })
+  @summaries.by_entry.sum(summary => if summary is :sources(wells) { wells.value.size } else { 0 })
 }
 
 test "a summary doesn't give a well what its source got later" {

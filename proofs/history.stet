@@ -36,82 +36,46 @@ spec fn is_met(link: Size?, seen: [Size], pending: [Size]) -> Bool {
   seen.has(at) or pending.has(at)
 }
 
-// Whether a walk has met all that its entries link to, apart from the entries where it stops.
-spec fn History.has_followed(
-  self,
-  seen: [Size],
-  pending: [Size],
-  stops_at_summaries: Bool,
-) -> Bool {
-  every found in seen {
-    (stops_at_summaries and @summaries.get(found) is some(:sources(_)))
-      or (@entries.get(found) is some(entry)
-        and is_met(entry.onto, seen, pending)
-        and is_met(entry.out_of, seen, pending))
-  }
-}
-
-// Whether an entry is a move out of `source`, or has it in its summary.
-spec fn History.names(self, at: Size, source: Well) -> Bool {
-  (@entries.get(at) is some(entry) and entry.addition.from == source)
-    or (@summaries.get(at) is some(:sources(wells)) and wells.value.has(source))
+// Whether a walk has met all that an entry links to.
+spec fn is_followed(entries: [Entry], at: Size, seen: [Size], pending: [Size]) -> Bool {
+  entries.get(at) is some(entry)
+    and is_met(entry.onto, seen, pending)
+    and is_met(entry.out_of, seen, pending)
 }
 
 // A walk that only follows links never leaves the history.
-proof fn links_lead_on(history: History, link: Size?, at: Size) {
-  require leads_to(history.entries, link, at)
+proof fn links_lead_on(entries: [Entry], link: Size?, at: Size) {
+  require link_backward(entries) and leads_to(entries, link, at)
   decreases (link else -1) + 1
   claim every further: Int {
-    if leads_to(history.entries, at, further) { leads_to(history.entries, link, further) }
+    if leads_to(entries, at, further) { leads_to(entries, link, further) }
   }
 
-  claim if history.entries[at].onto is some(next) { leads_to(history.entries, link, next) }
-  claim if history.entries[at].out_of is some(next) { leads_to(history.entries, link, next) }
+  claim if entries[at].onto is some(next) { leads_to(entries, link, next) }
+  claim if entries[at].out_of is some(next) { leads_to(entries, link, next) }
 
   if link is some(top) and top != at {
-    entry = history.entries[top]
+    entry = entries[top]
     links_lead_on(
-      history,
-      if leads_to(history.entries, entry.onto, at) { entry.onto } else { entry.out_of },
+      entries,
+      if leads_to(entries, entry.onto, at) { entry.onto } else { entry.out_of },
       at,
     )
   }
 }
 
 // A walk that has followed every link that it found has seen the whole history.
-proof fn nothing_is_missed(history: History, link: Size?, seen: [Size]) {
-  require is_met(link, seen, []) and history.has_followed(seen, [], false)
+proof fn nothing_is_missed(entries: [Entry], link: Size?, seen: [Size]) {
+  require link_backward(entries) and is_met(link, seen, [])
+  require every found in seen { is_followed(entries, found, seen, []) }
   decreases (link else -1) + 1
   claim every at: Size {
-    if leads_to(history.entries, link, at) { seen.has(at) }
+    if leads_to(entries, link, at) { seen.has(at) }
   }
 
   if link is some(top) {
-    nothing_is_missed(history, history.entries[top].onto, seen)
-    nothing_is_missed(history, history.entries[top].out_of, seen)
-  }
-}
-
-// A walk that stops at summaries still finds every source.
-proof fn no_source_is_missed(history: History, link: Size?, seen: [Size], source: Well) {
-  require is_met(link, seen, []) and history.has_followed(seen, [], true)
-  decreases (link else -1) + 1
-  claim if comes_from(history.entries, link, source) {
-    any found in seen { history.names(found, source) }
-  }
-
-  if link is some(top) and history.summaries[top] is :not_yet(_) {
-    no_source_is_missed(history, history.entries[top].onto, seen, source)
-    no_source_is_missed(history, history.entries[top].out_of, seen, source)
-  }
-}
-
-proof fn no_source_is_made_up(history: History, link: Size?, seen: [Size], source: Well) {
-  require every found in seen { leads_to(history.entries, link, found) }
-  claim every found in seen {
-    if history.names(found, source) { comes_from(history.entries, link, source) }
-  } by {
-    links_lead_on(history, link, found)
+    nothing_is_missed(entries, entries[top].onto, seen)
+    nothing_is_missed(entries, entries[top].out_of, seen)
   }
 }
 
