@@ -1,9 +1,7 @@
 #!/bin/sh
 # Checks that plates.hpp won't compile an argument that C++ would misread.
 set -eu
-
-out=dist/arguments
-stet build --lib c plates.stet -o $out
+. test/shared/build.sh
 
 # This one passes if it compiles. C++20 has more ways to build a struct.
 for standard in c++17 c++20; do

@@ -1,9 +1,6 @@
 #!/bin/sh
 # Checks that a whole campaign's contributors are listed in seconds.
 set -eu
+. test/shared/build.sh
 
-out=dist/campaigns
-stet build --lib c plates.stet -o $out
-c++ -std=c++17 -Wall -Wextra -Werror -O2 -iquote $out hosts/cpp/campaign_test.cpp \
-  $out/libplates.a -pthread -o $out/campaign_test
-$out/campaign_test
+run campaign_test -O2

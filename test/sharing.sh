@@ -1,21 +1,14 @@
 #!/bin/sh
 # Builds a planner and a shared library that both link the archive, and passes stacks between them.
 set -eu
-
-out=dist/sharing
-stet build --lib c plates.stet -o $out
-
-compile() {
-  c++ -std=c++17 -Wall -Wextra -Werror -iquote $out hosts/cpp/sharing_test.cpp "$@" \
-    $out/libplates.a -pthread
-}
+. test/shared/build.sh
 
 # Both parts get the flags in the first argument, and the planner gets any arguments that follow.
 shares_with() {
   flags=$1
   shift
-  compile $flags -DIS_SHARED_LIBRARY -fPIC -shared -o $out/libpart.so
-  compile $flags "$@" -o $out/planner
+  compile hosts/cpp/sharing_test.cpp $flags -DIS_SHARED_LIBRARY -fPIC -shared -o $out/libpart.so
+  compile hosts/cpp/sharing_test.cpp $flags "$@" -o $out/planner
   $out/planner $out/libpart.so
 }
 

@@ -1,8 +1,8 @@
 // Lists the contributors of every well in campaigns whose sources have long histories.
 #include <algorithm>
-#include <ctime>
 #include <random>
 
+#include "campaign.hpp"
 #include "expect.hpp"
 #include "plates.hpp"
 
@@ -10,26 +10,21 @@ using namespace plates;
 
 namespace {
 
-constexpr Format plate_1536{32, 48, 12'000, 1'000}, reservoir{1, 1, 100'000'000, 1'000'000};
-constexpr int64_t wells_per_plate = 1536, copies = 500;
+constexpr Format reservoir{1, 1, 100'000'000, 1'000'000};
 const Lanes all = Lanes::all();
-
-Well nth_well(int64_t plate, int64_t n) { return {plate, n % 32, n / 32}; }
-
-// This is processor time, which other work on the machine barely changes.
-double seconds() { return double(std::clock()) / CLOCKS_PER_SEC; }
 
 // Checks the contributors of every well of `count` plates, at a rate of 500 plates in 10 seconds.
 template <class Check>
 void list_contributors(const Stack &stack, int64_t first, int64_t count, Check check) {
-  double start = seconds();
-  for (int64_t plate = first; plate < first + count; plate++) {
-    for (int64_t n = 0; n < wells_per_plate; n++) {
-      check(nth_well(plate, n), stack.contributors(nth_well(plate, n)));
+  double deadline = seconds() + 10.0 * count / copies;
+  timed("the contributors of " + std::to_string(count) + " plates", [&] {
+    for (int64_t plate = first; plate < first + count; plate++) {
+      for (int64_t n = 0; n < wells_per_plate; n++) {
+        check(nth_well(plate, n), stack.contributors(nth_well(plate, n)));
+      }
+      EXPECT(seconds() < deadline);
     }
-    EXPECT(seconds() - start < 10.0 * count / copies);
-  }
-  std::printf("the contributors of %d plates: %.2f s\n", int(count), seconds() - start);
+  });
 }
 
 bool are_same(const std::vector<Well> &found, const std::vector<Well> &wanted) {
