@@ -1,3 +1,5 @@
+import ./tests/examples { per }
+
 test volume_at {
   1000, Concentration { amount: 5, volume: 1 } => some(200)
   1001, Concentration { amount: 5, volume: 1 } => some(201)
@@ -10,8 +12,6 @@ test "large numbers are exact, up to the largest Int" {
   expect volume_at(most, Concentration { amount: most, volume: most }) == most
   expect volume_at(most, Concentration { amount: most - 1, volume: most }) is none
 }
-
-fn per(amount: Int, volume: Int) -> Concentration { Concentration { amount, volume } }
 
 test sample_volume_for {
   per(100, 1), per(0, 1), per(20, 1), 90   => 18

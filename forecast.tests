@@ -1,7 +1,6 @@
 import ./mixture { Mixture, Portion }
+import ./tests/examples { dye, salt }
 
-const dye = 1
-const salt = 2
 const wells = [Well { plate: 0, row: 0, column: 0 }, Well { plate: 0, row: 0, column: 1 }]
 
 type Amount = Int where 0 <= it <= 40

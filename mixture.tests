@@ -1,5 +1,4 @@
-const dye = 1
-const salt = 2
+import ./tests/examples { dye, salt }
 
 fn mix(volume: Int, dye_amount: Int, salt_amount: Int) -> Mixture {
   portions = [

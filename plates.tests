@@ -1,19 +1,19 @@
-const dye = 1
-const salt = 2
-const plate_96 = Format { rows: 8, columns: 12, capacity: 200, dead_volume: 10 }
+import ./tests/examples { dye, dyed, per, plate_96, salt, salted, stack_of }
 
 const a1 = Well { plate: 0, row: 0, column: 0 }
 const a2 = Well { plate: 0, row: 0, column: 1 }
+const a3 = Well { plate: 0, row: 0, column: 2 }
 
-fn stack_of(formats: [Format]) -> Stack {
-  var stack = Stack.new()
-  for format in formats { _ = stack.add_plate(format) }
-  stack
+// Returns a place's volume, and its amount of dye.
+fn Stack.held(self, place: Place) -> (Int, Int) {
+  contents = @contents(place)
+  (
+    contents.volume,
+    contents.portions.first_where(portion => portion.ingredient == dye)?.amount else 0,
+  )
 }
 
-fn dyed(amount: Int) -> List<Portion> { [Portion { ingredient: dye, amount }] }
-
-fn salted(amount: Int) -> List<Portion> { [Portion { ingredient: salt, amount }] }
+// ---- Plates and fills ----
 
 test "plates are numbered from 0, and start empty" {
   var stack = Stack.new()
@@ -126,16 +126,7 @@ test "a stack's totals have to fit in an Int" {
 expect describe(:overflow(Shortfall { well: a2, wanted: 51, available: 50 }))
   == "plate 0, row 0, column 1 has room for 50, not 51"
 
-const a3 = Well { plate: 0, row: 0, column: 2 }
-
-// Returns a place's volume, and its amount of dye.
-fn Stack.held(self, place: Place) -> (Int, Int) {
-  contents = @contents(place)
-  (
-    contents.volume,
-    contents.portions.first_where(portion => portion.ingredient == dye)?.amount else 0,
-  )
-}
+// ---- Transfers ----
 
 test "a transfer carries its share of the dye, to a well or to the waste" {
   var stack = stack_of([plate_96])
@@ -207,6 +198,8 @@ test "a transfer from a well to itself leaves it as it was" {
   stack.transfer(a1, :well(a1), 190)
   expect stack.held(:well(a1)) == (200, 7)
 }
+
+// ---- Columns and whole plates ----
 
 test "one short or full well stops a whole column, or a whole plate" {
   var stack =
@@ -306,7 +299,7 @@ test "a plate copy passes its volume on as it is, however large, and refuses a n
   }
 }
 
-fn per(amount: Int, volume: Int) -> Concentration { Concentration { amount, volume } }
+// ---- Concentrations and diluent ----
 
 test "a concentration counts the liquid that a tip can't reach" {
   var stack = stack_of([plate_96])
@@ -343,6 +336,8 @@ test "a target that diluent can't reach is refused" {
   expect stack.diluent_needed(a2, dye, per(1, 100)) fails :empty_well
   expect stack.diluent_needed(a1, dye, each(per(0, 1), per(1, 0), per(-1, -1))) fails :bad_target
 }
+
+// ---- Histories ----
 
 test "a history goes back through each well to the fills, and leaves out what came later" {
   var stack = stack_of([plate_96])

@@ -8,16 +8,12 @@ import ../normalization { Mix, Outcome, PairLine, Recipe, WellPair }
 import ../patterns { Lanes }
 import ../plates { Normalization, Stack, describe }
 import ../problem { Problem, Shortfall }
+import ./examples { dye, dyed, per, plate_96, stack_of }
 
-const dye = 1
-const plate_96 = Format { rows: 8, columns: 12, capacity: 200, dead_volume: 10 }
 const trough = Well { plate: 2, row: 0, column: 0 }
 
 fn new_stack(samples: Format = plate_96) -> Stack {
-  var stack = Stack.new()
-  trough_format = Format { rows: 1, columns: 1, capacity: 10_000, dead_volume: 100 }
-  for format in [samples, plate_96, trough_format] { _ = stack.add_plate(format) }
-  stack
+  stack_of([samples, plate_96, Format { rows: 1, columns: 1, capacity: 10_000, dead_volume: 100 }])
 }
 
 // Returns a well by the name that's printed on its plate, such as "B3".
@@ -29,10 +25,6 @@ fn at(plate: Int, name: Str) -> Well {
 fn pair(sample: Str, destination: Str) -> WellPair {
   WellPair { sample: at(0, sample), destination: at(1, destination) }
 }
-
-fn dyed(amount: Int) -> List<Portion> { [Portion { ingredient: dye, amount }] }
-
-fn per(amount: Int, volume: Int) -> Concentration { Concentration { amount, volume } }
 
 fn recipe_for(target: Concentration, volume: Int) -> Recipe {
   Recipe { diluent: trough, ingredient: dye, target, volume }
