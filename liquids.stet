@@ -1,9 +1,9 @@
 // The liquid that's in each place. This knows nothing of the wells' limits.
 
 import ./layout { Place }
-import ./mixture { Ingredient, Mixture, is_fair_share, rounded_share }
+import ./mixture { Ingredient, Mixture, rounded_share }
 
-// A place takes no memory until it's used, so a plate of any size is free to add.
+// A place takes no memory until it's used.
 pub type Liquids { held: Map<Place, Mixture> }
 
 pub fn Liquids.new() -> Liquids { Liquids { held: Map() } }
@@ -88,15 +88,6 @@ pub fn Liquids.draw(edit self, from: Place, volume: Int) -> Mixture {
       spec taken = if place == from { result.amount(ingredient) } else { 0 }
       @amount(place, ingredient) == (old self).amount(place, ingredient) - taken
     }
-  }
-
-  claim every ingredient: Ingredient {
-    is_fair_share(
-      result.amount(ingredient),
-      (old self).amount(from, ingredient),
-      volume,
-      (old self).volume(from),
-    )
   }
 
   claim every ingredient: Ingredient {

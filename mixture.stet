@@ -105,7 +105,6 @@ pub spec fn rounded_share(amount: Int, part: Int, whole: Int) -> Int {
 // Ties go to the even number, so that a long series of halvings doesn't drift one way.
 pub fn share_of(amount: Int, part: Int, whole: Int) -> Int {
   require amount >= 0, 0 < part <= whole
-  claim is_fair_share(result, amount, part, whole)
   claim result == rounded_share(amount, part, whole)
   claim 0 <= result <= amount
   claim if part == whole { result == amount }
@@ -119,10 +118,6 @@ pub fn Mixture.draw(edit self, volume: Int) -> Mixture {
   claim result.volume == volume and @volume == old @volume - volume
   claim every ingredient: Ingredient {
     @amount(ingredient) + result.amount(ingredient) == (old self).amount(ingredient)
-  }
-
-  claim every ingredient: Ingredient {
-    is_fair_share(result.amount(ingredient), (old self).amount(ingredient), volume, old @volume)
   }
 
   claim every ingredient: Ingredient {

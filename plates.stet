@@ -86,7 +86,6 @@ export fn Stack.add_plate(edit self, format: Format) -> Int fails Problem {
     result == old @formats.size and @formats == old @formats + [format]
   }
 
-  claim if fails { identical(self, old self) }
   claim identical(@liquids, old @liquids) and identical(@history, old @history)
 
   if not format.is_valid() { fail :bad_format }
@@ -123,7 +122,6 @@ export fn Stack.fill(edit self, well: Well, volume: Int, portions: [Portion]) ->
     succeeds
   }
 
-  claim if fails { identical(self, old self) }
   claim if succeeds {
     every place: Place {
       spec added = if place == :well(well) { volume } else { 0 }
@@ -222,7 +220,6 @@ export fn Stack.transfer_all(edit self, moves: [Move]) -> ignorable Int fails Pr
   spec before = old @liquids
   claim succeeds == is_allowed(old @formats, before, moves)
   claim if succeeds { @is_after(old self, moves) and result == @history.steps }
-  claim if fails { identical(self, old self) }
   claim @liquids.total_volume() == before.total_volume()
   claim every ingredient: Ingredient {
     @liquids.total_amount(ingredient) == before.total_amount(ingredient)

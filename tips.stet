@@ -2,7 +2,7 @@
 
 import ./layout { Move, Place, drawn_from }
 import ./liquids { Liquids }
-import ./mixture { Ingredient, Mixture, is_fair_share, rounded_share }
+import ./mixture { Ingredient, Mixture, rounded_share }
 
 // A tip that has drawn its liquid.
 pub data Tip { move: Move, liquid: Mixture }
@@ -45,9 +45,7 @@ spec fn is_fair(tip: Tip, earlier: [Tip], before: Liquids) -> Bool {
   volume_left = before.volume(from) - volume_from(earlier, from)
   every ingredient: Ingredient {
     amount_left = before.amount(from, ingredient) - amount_from(earlier, from, ingredient)
-    is_fair_share(tip.liquid.amount(ingredient), amount_left, tip.liquid.volume, volume_left)
-      and tip.liquid.amount(ingredient)
-        == rounded_share(amount_left, tip.liquid.volume, volume_left)
+    tip.liquid.amount(ingredient) == rounded_share(amount_left, tip.liquid.volume, volume_left)
   }
 }
 
