@@ -1,8 +1,19 @@
 # plates
 
-A model of what every well in a stack of laboratory plates contains after transfers and dilutions,
-with the history behind each mixture. It's a library for a C++ program, which keeps the robot and
-the files.
+This library keeps track of what every well in a stack of laboratory plates contains, and how it got
+there. Your C++ program, the planner, keeps the robot and the files, and tells the library of each
+fill, transfer and plate copy. The library refuses any that would overdraw or overflow a well. It
+can then give a well's concentrations, the wells that contributed to it, and the diluent that it
+needs to reach a target. It can also bring a set of samples to one strength.
+
+The library is written in Stet, whose compiler proves its main rules: a transfer never loses or
+invents liquid or an ingredient, no well overflows, and a refused call changes nothing. The C++
+header that you call it through is only tested. [What's proved](#whats-proved) and
+[what's only tested](#whats-only-tested) are listed in full below.
+
+## A first program
+This program fills a plate with dye, copies some to a second plate, dilutes that, and asks what
+ended up in one well.
 
 ```cpp
 #include <iostream>
@@ -10,99 +21,56 @@ the files.
 using namespace plates;
 
 int main() {
-  constexpr int64_t dye = 1;                             // Ingredients go by your own numbers.
+  constexpr int64_t dye = 1;  // Ingredients go by your own numbers.
   Stack stack;
-  int64_t plate = stack.add_plate({8, 12, 200, 10});     // rows, columns, capacity, dead volume
-  Well a1{plate, 0, 0}, a2{plate, 0, 1};
 
-  stack.fill(a1, 100, {{dye, 1000}});                    // 1000 of dye in a volume of 100
-  stack.transfer(a1, a2, 40);
-  std::cout << stack.diluent_needed(a2, dye, {4, 1}) << "\n";  // 60, to reach 4 of dye in 1
+  // A format is the rows, the columns, a well's capacity, and the dead volume that no tip reaches.
+  int64_t stock = stack.add_plate({8, 12, 200, 10});
+  int64_t assay = stack.add_plate({8, 12, 200, 10});
+  int64_t trough = stack.add_plate({1, 1, 10'000, 100});
 
-  try {
-    stack.transfer(a1, Place::waste(), 55);
-  } catch (const Refused &refused) {
-    std::cout << refused.what() << "\n";  // plate 0, row 0, column 0 has 50 within reach, not 55
+  // Each well of the stock gets a volume of 100 with 1000 of dye. The trough gets plain diluent.
+  for (int row = 0; row < 8; row++) {
+    for (int column = 0; column < 12; column++) stack.fill({stock, row, column}, 100, {{dye, 1000}});
+  }
+  stack.fill({trough, 0, 0}, 8000);
+
+  // Each well of the assay gets 20 from the stock, and then 60 from the trough.
+  stack.copy_plate(stock, assay, Lanes::all(), Lanes::all(), 20);
+  stack.copy_plate(trough, assay, Lanes::all(), Lanes::all(), 60);
+
+  Well b3{assay, 1, 2};
+  Concentration found = stack.concentration(b3, dye);
+  std::cout << "B3 has " << found.amount << " of dye in " << found.volume << ", from:\n";
+  for (Well well : stack.contributors(b3)) {
+    std::cout << "  plate " << well.plate << ", row " << well.row << ", column " << well.column << "\n";
   }
 }
 ```
 
-To build the library and run the demo, which makes a dilution series and normalizes it:
+Save it in this folder as planner.cpp. Then build the library, and build and run the program:
 
-    stet release plates.stet --lib c -o out
-    c++ -std=c++17 -O2 -iquote out -iquote hosts/cpp hosts/cpp/demo.cpp out/libplates.a -pthread -o out/demo
-    out/demo
-
-Put your own file in place of demo.cpp.
-
-## Sharing a stack
-A planner and its own shared libraries can each link the archive, and pass stacks to one another, by
-reference or by value. Whichever part makes, changes or reads a stack, the answers are those of a
-single program.
-
-```cpp
-// load.cpp, in the shared library
-#include "plates.hpp"
-void load(plates::Stack &stack) {
-  for (int n = 0; n < 96; n++) stack.fill({0, n % 8, n / 8}, 150, {{1, 1500}});
-}
-```
-```cpp
-// main.cpp, in the planner
-#include <iostream>
-#include "plates.hpp"
-void load(plates::Stack &stack);
-
-int main() {
-  plates::Stack stack;
-  stack.add_plate({8, 12, 200, 10});
-  load(stack);
-  std::cout << stack.contents({0, 0, 0}).volume << "\n";  // 150
-}
-```
 ```sh
-flags="-std=c++17 -O2 -iquote out -iquote hosts/cpp -pthread"
-c++ $flags -fPIC -shared load.cpp out/libplates.a -o out/libload.so
-c++ $flags main.cpp out/libload.so out/libplates.a -o out/planner
+stet release plates.stet --lib c -o out
+c++ -std=c++17 -O2 -iquote out -iquote hosts/cpp planner.cpp out/libplates.a -pthread -o out/planner
+out/planner
 ```
 
-- Build every part with the same plates.hpp and the same out/. Before glibc 2.34, code that's
-  compiled with `-fPIC` also needs `-ldl`.
-- A stack's calls run in the part that made it. So once a shared library has made a stack, it stays
-  loaded, even after `dlclose`.
+It prints:
+
+```text
+B3 has 200 of dye in 80, from:
+  plate 0, row 1, column 2
+  plate 2, row 0, column 0
+```
+
+For a longer example, which makes a dilution series and normalizes it, build hosts/cpp/demo.cpp in
+place of planner.cpp.
 
 ## The calls
 Volumes and amounts are whole numbers in units that you choose. Choose small ones, such as
 nanoliters and femtomoles, since each tip's share is rounded to a whole unit. Plates, rows and
-columns count from 0.
-
-A call doesn't compile if it's passed a floating-point number, even 40.0. Round it as you mean to, as
-in `std::llround(part * 100)`, and write a target of 2.9 in 1 as `{29, 10}`. Whole-number types such
-as `int`, `size_t` and `int64_t` all work.
-
-The same goes for building any of these, in braces or parentheses, whatever the warning flags. Each
-also needs all of its parts.
-
-| Type | Parts |
-|-|-|
-| `Format` | `{rows, columns, capacity, dead_volume}` |
-| `Well` | `{plate, row, column}` |
-| `Column` | `{plate, column}` |
-| `Portion` | `{ingredient, amount}` |
-| `Concentration`, as for a target | `{amount, volume}` |
-| `Move` | `{from, to, volume}` |
-
-You can read or set a field by that name. Each number is a plain `int64_t`, so **a fraction that you
-assign to a field is cut off,** with no warning. These other ways of writing the six don't compile:
-
-| Doesn't compile | Write instead |
-|-|-|
-| No parts: `Well w;`, `Well w{};`, `{}`, or a member of your own struct that's given no value | `Well w{0, 0, 0};`, or a `std::optional<Well>` |
-| Whatever makes one with no parts: `std::vector<Well>(n)`, `resize(n)`, `Well wells[8];`, a map's `[]` | `std::vector<Well>(n, a1)`, `push_back`, `insert_or_assign`, `at` |
-| Names in the braces: `{.plate = 0, .row = 1, .column = 2}` | `{0, 1, 2}` |
-| Inner braces left out: `Move{0, 1, 2, a2, 50}`, `Well wells[] = {0, 1, 2}` | `Move{{0, 1, 2}, a2, 50}`, `{{0, 1, 2}}` |
-| A part whose class converts to several kinds of number, such as a JSON value | Get an `int64_t` from it first |
-| A C struct, such as a `plates_Well`, in place of one | A `Well`. To keep a refusal's `problem` and pass on its well, use `auto` |
+columns count from 0. Each fill or transfer returns its step number, which counts from 1.
 
 | Call | What it does |
 |-|-|
@@ -130,6 +98,31 @@ of different densities, `rows` and `columns` pick the denser plate's lanes:
 | 384 to 96 | the same | That quadrant comes back |
 | 96 to 384, or a trough to a plate | `Lanes::all()` for both | Each well goes to every well beneath it |
 | 384 to 96 | `Lanes::all()` for both | Each block of four is pooled |
+
+## Reading a refusal
+A call that's refused changes nothing, and throws `Refused`. Its `what()` is a message for a person,
+and its `problem` has the same facts for your program. This carries on from the first program:
+
+```cpp
+try {
+  stack.transfer(b3, Place::waste(), 75);
+} catch (const Refused &refused) {
+  std::cout << refused.what() << "\n";  // plate 1, row 1, column 2 has 70 within reach, not 75
+  const Refused::Problem &problem = refused.problem;
+  if (problem.kind != plates_Problem_overdraw) throw;
+  stack.transfer(problem.overdraw.well, Place::waste(), problem.overdraw.available);
+}
+```
+
+`problem.kind` is `plates_Problem_` followed by one of these names. If that kind has details,
+they're in the field of the same name. Don't read another kind's field.
+
+| Kind | Details |
+|-|-|
+| `overdraw`, `overflow` | The `well`, the volume that was `wanted`, and the liquid or the room that was `available` |
+| `no_such_well`, `destination_not_empty`, `diluent_has_ingredient` | The `Well` |
+| `no_such_plate` | The plate's number |
+| `bad_format`, `bad_liquid`, `too_large`, `negative_volume`, `mismatched_plates`, `bad_offset`, `empty_well`, `bad_target`, `already_weaker`, `diluent_too_strong` | None |
 
 ## Normalizing samples
 A normalization brings each sample to one strength and one volume in another well, with diluent
@@ -284,6 +277,71 @@ volumes. Long ones have six ingredients, and wells that hold up to about 2^55. G
 normalizations and their previews are compared with it too, and reach every kind of line and refusal.
 Their destinations are both empty and loaded.
 
+## Writing arguments
+A call doesn't compile if it's passed a floating-point number, even 40.0. Round it as you mean to, as
+in `std::llround(part * 100)`, and write a target of 2.9 in 1 as `{29, 10}`. Whole-number types such
+as `int`, `size_t` and `int64_t` all work.
+
+The same goes for building any of these, in braces or parentheses, whatever the warning flags. Each
+also needs all of its parts.
+
+| Type | Parts |
+|-|-|
+| `Format` | `{rows, columns, capacity, dead_volume}` |
+| `Well` | `{plate, row, column}` |
+| `Column` | `{plate, column}` |
+| `Portion` | `{ingredient, amount}` |
+| `Concentration`, as for a target | `{amount, volume}` |
+| `Move` | `{from, to, volume}` |
+
+You can read or set a field by that name. Each number is a plain `int64_t`, so **a fraction that you
+assign to a field is cut off,** with no warning. These other ways of writing the six don't compile:
+
+| Doesn't compile | Write instead |
+|-|-|
+| No parts: `Well w;`, `Well w{};`, `{}`, or a member of your own struct that's given no value | `Well w{0, 0, 0};`, or a `std::optional<Well>` |
+| Whatever makes one with no parts: `std::vector<Well>(n)`, `resize(n)`, `Well wells[8];`, a map's `[]` | `std::vector<Well>(n, a1)`, `push_back`, `insert_or_assign`, `at` |
+| Names in the braces: `{.plate = 0, .row = 1, .column = 2}` | `{0, 1, 2}` |
+| Inner braces left out: `Move{0, 1, 2, a2, 50}`, `Well wells[] = {0, 1, 2}` | `Move{{0, 1, 2}, a2, 50}`, `{{0, 1, 2}}` |
+| A part whose class converts to several kinds of number, such as a JSON value | Get an `int64_t` from it first |
+| A C struct, such as a `plates_Well`, in place of one | A `Well`. To pass on a refusal's well, keep its `problem` as a `Refused::Problem` |
+
+## Sharing a stack
+A planner and its own shared libraries can each link the archive, and pass stacks to one another, by
+reference or by value. Whichever part makes, changes or reads a stack, the answers are those of a
+single program.
+
+```cpp
+// load.cpp, in the shared library
+#include "plates.hpp"
+void load(plates::Stack &stack) {
+  for (int n = 0; n < 96; n++) stack.fill({0, n % 8, n / 8}, 150, {{1, 1500}});
+}
+```
+```cpp
+// main.cpp, in the planner
+#include <iostream>
+#include "plates.hpp"
+void load(plates::Stack &stack);
+
+int main() {
+  plates::Stack stack;
+  stack.add_plate({8, 12, 200, 10});
+  load(stack);
+  std::cout << stack.contents({0, 0, 0}).volume << "\n";  // 150
+}
+```
+```sh
+flags="-std=c++17 -O2 -iquote out -iquote hosts/cpp -pthread"
+c++ $flags -fPIC -shared load.cpp out/libplates.a -o out/libload.so
+c++ $flags main.cpp out/libload.so out/libplates.a -o out/planner
+```
+
+- Build every part with the same plates.hpp and the same out/. Before glibc 2.34, code that's
+  compiled with `-fPIC` also needs `-ldl`.
+- A stack's calls run in the part that made it. So once a shared library has made a stack, it stays
+  loaded, even after `dlclose`.
+
 ## Time and memory
 Running out of memory either ends the process or throws `std::bad_alloc`, and it may throw after
 liquid has moved. Only a `Refused` promises that nothing changed.
@@ -308,3 +366,6 @@ without exceptions has to, but two of the library's rules don't hold there:
   taken as 0. Set each field by name, since a place and a choice of lanes both begin with a `kind`.
 - **A stack can't be shared.** A `plates_Stack` gives wrong answers if it's passed between two parts
   of a program that each link the archive.
+
+A comment in plates.h lists three of `Stack`'s claims as not proved, including that a refusal changes
+nothing. They're proved for each method in turn, as `stet prove --list-claims` shows.
