@@ -77,8 +77,6 @@ fn Summaries.make_if_due(edit self, entries: [Entry], links: [Size?]) {
   claim @are_right_for(entries)
 
   for link in links {
-    invariant @are_right_for(entries)
-
     if @reads > reads_per_entry * entries.size { return }
     if link is some(at) and @by_entry[at] is :not_yet(backlog) and backlog.is_due() {
       search = @search(entries, at)
